@@ -1,0 +1,1 @@
+// Reads and writes scores of international draughts, for a program in C.
