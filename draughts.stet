@@ -1,1 +1,3 @@
 // Reads and writes scores of international draughts, for a program in C.
+
+import ./src/fen
