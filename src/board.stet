@@ -17,6 +17,20 @@ pub fn only(square: Square) -> Squares { u64(1) << square }
 
 pub fn has(squares: Squares, square: Square) -> Bool { (squares & only(square)) != 0 }
 
+// Visits a set's squares, from the lowest number up.
+pub fn members(squares: Squares) -> Members { Members { left: squares } }
+
+pub type Members { left: Squares }
+
+pub Members is Iterator {
+  fn next(edit self) -> Square? {
+    if @left == 0 { return none }
+    square: Square = @left.trailing_zeros()
+    @left &= @left - 1
+    square
+  }
+}
+
 const whole_board: Squares = (1 << 51) - 2
 const top_row: Squares = 0b11111 << 1
 const bottom_row: Squares = 0b11111 << 46
@@ -64,4 +78,54 @@ export fn Position.piece_on(self, square: Square) -> Piece {
   }
 
   :empty
+}
+
+pub table Direction | rows: Int | columns: Int {
+  up_left           | -1        | -1
+  up_right          | -1        | 1
+  down_left         | 1         | -1
+  down_right        | 1         | 1
+}
+
+// Returns the next square along a diagonal, or none at the edge of the board.
+pub fn neighbor(square: Square, direction: Direction) -> Square? {
+  neighbors[square][Int(direction)]
+}
+
+// Returns the squares that a piece passes over between two others on the same diagonal.
+pub fn between(from: Square, to: Square) -> Squares { squares_between[from][to] }
+
+const neighbors = tabulate_neighbors()
+const squares_between = tabulate_between()
+
+fn tabulate_neighbors() -> [[Square?; 4]; 51] {
+  var found: [[Square?; 4]; 51] = [[none; 4]; 51]
+  for square in 1..=50 {
+    row = (square - 1) / 5
+    column = (square - 1) % 5 * 2 + (row + 1) % 2
+    for direction in Direction.all {
+      (next_row, next_column) = (row + direction.rows, column + direction.columns)
+      if 0 <= next_row < 10 and 0 <= next_column < 10 {
+        found[square][Int(direction)] = next_row * 5 + next_column / 2 + 1
+      }
+    }
+  }
+
+  found
+}
+
+fn tabulate_between() -> [[Squares; 51]; 51] {
+  var found: [[Squares; 51]; 51] = [[0; 51]; 51]
+  for from in 1..=50 {
+    for direction in Direction.all {
+      var passed: Squares = 0, at: Square = from
+      while neighbor(at, direction) is some(to) {
+        found[from][to] = passed
+        passed |= only(to)
+        at = to
+      }
+    }
+  }
+
+  found
 }

@@ -62,11 +62,5 @@ export fn to_fen(position: Position) -> Text {
 }
 
 fn list_pieces(pieces: Squares, kings: Squares) -> Text {
-  var entries = List<Text>()
-  for square in 1..=50 {
-    if not board.has(pieces, square) { continue }
-    entries.push(if board.has(kings, square) { "K{square}" } else { "{square}" })
-  }
-
-  entries.join(",")
+  board.members(pieces).map(at => if board.has(kings, at) { "K{at}" } else { "{at}" }).join(",")
 }

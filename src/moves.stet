@@ -1,0 +1,125 @@
+// The rules of international draughts: which moves are legal, and what each does to the board.
+
+import ./board { Direction, Position, Side, Square, Squares }
+
+// The route that a piece takes. `via` has the squares where it lands between one jump and the next,
+// so it's empty for a plain move and for a capture of one piece.
+pub data Move { from: Square, via: List<Square> = [], to: Square }
+
+// Returns every legal route. Several may have the same endpoints and remove the same pieces, and of
+// those, one that lands just behind a piece comes before one that flies farther along the line.
+pub fn legal_moves(position: Position) -> List<Move> {
+  captures = longest_captures(position)
+  if captures.is_empty() { plain_moves(position) } else { captures }
+}
+
+// Returns the pieces that a legal move removes.
+pub fn captured(position: Position, move: Move) -> Squares {
+  var passed: Squares = 0, at = move.from
+  for stop in move.via {
+    passed |= board.between(at, stop)
+    at = stop
+  }
+
+  (passed | board.between(at, move.to)) & position.pieces(position.turn.opponent())
+}
+
+// Returns the position after a legal move.
+pub fn play(position: Position, move: Move) -> Position {
+  side = position.turn
+  (from, to) = (board.only(move.from), board.only(move.to))
+  removed = captured(position, move)
+  own = (position.pieces(side) & ~from) | to
+  others = position.pieces(side.opponent()) & ~removed
+
+  // A man is crowned only where it stops, and not where it passes during a capture.
+  ends_as_king = board.has(position.kings, move.from) or board.has(side.crowning_row(), move.to)
+  kings = (position.kings & ~from & ~removed) | (if ends_as_king { to } else { 0 })
+
+  (white, black) = if side == :white { (own, others) } else { (others, own) }
+  Position { white, black, kings, turn: side.opponent() }
+}
+
+fn plain_moves(position: Position) -> List<Move> {
+  occupied = position.white | position.black
+  var found = List<Move>()
+  for from in board.members(position.pieces(position.turn)) {
+    is_king = board.has(position.kings, from)
+    for direction in Direction.all {
+      if not is_king and not is_forward(direction, position.turn) { continue }
+      var at = from
+      while board.neighbor(at, direction) is some(to) and not board.has(occupied, to) {
+        found.push(Move { from, to })
+        if not is_king { break }
+        at = to
+      }
+    }
+  }
+
+  found
+}
+
+fn is_forward(direction: Direction, side: Side) -> Bool { (direction.rows < 0) == (side == :white) }
+
+fn longest_captures(position: Position) -> List<Move> {
+  targets = position.pieces(position.turn.opponent())
+  var longest = Longest {}, via = List<Square>()
+  for from in board.members(position.pieces(position.turn)) {
+    obstacles = (position.white | position.black) & ~board.only(from)
+    jumper = Jumper { from, is_king: board.has(position.kings, from), obstacles }
+    jumper.search(from, targets, edit via, edit longest)
+  }
+
+  take longest.moves
+}
+
+// The longest captures that have been found so far. A king counts as one piece, as a man does.
+type Longest { jumps: Size = 0, moves: List<Move> = [] }
+
+fn Longest.offer(edit self, from: Square, via: [Square], to: Square) {
+  jumps = via.size + 1
+  if jumps < @jumps { return }
+  if jumps > @jumps { self = Longest { jumps } }
+  @moves.push(Move { from, via, to })
+}
+
+// A piece in the middle of a capture. It has left `from`, so it may cross that square or end there.
+// The pieces that it jumps stay on the board until it has finished, so they remain obstacles.
+type Jumper { from: Square, is_king: Bool, obstacles: Squares }
+
+// Offers each way to go on from `at`. `targets` has the opponent's pieces that haven't been jumped
+// yet, and each level of the recursion takes one out, so it stays shallow.
+fn Jumper.search(
+  self,
+  at: Square,
+  targets: Squares,
+  edit via: List<Square>,
+  edit longest: Longest,
+) {
+  decreases targets
+
+  for direction in Direction.all {
+    victim = @square_to_jump(at, direction) else continue
+    if not board.has(targets, victim) { continue }
+
+    var behind = victim
+    while board.neighbor(behind, direction) is some(to) and not board.has(@obstacles, to) {
+      longest.offer(@from, via, to)
+      via.push(to)
+      @search(to, targets & ~board.only(victim), edit via, edit longest)
+      _ = via.pop()
+      if not @is_king { break }
+      behind = to
+    }
+  }
+}
+
+// A man can only jump its neighbor, and a king flies up to the first obstacle.
+fn Jumper.square_to_jump(self, at: Square, direction: Direction) -> Square? {
+  var square = try board.neighbor(at, direction)
+  while @is_king and not board.has(@obstacles, square) {
+    square = try board.neighbor(square, direction)
+  }
+
+  square
+}
