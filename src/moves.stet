@@ -88,7 +88,8 @@ fn Longest.offer(edit self, from: Square, via: [Square], to: Square) {
 type Jumper { from: Square, is_king: Bool, obstacles: Squares }
 
 // Offers each way to go on from `at`. `targets` has the opponent's pieces that haven't been jumped
-// yet, and each level of the recursion takes one out, so it stays shallow.
+// yet.
+// allow(deep-input): each level jumps another piece, and only 32 squares can be jumped
 fn Jumper.search(
   self,
   at: Square,

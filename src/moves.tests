@@ -1,5 +1,7 @@
+import random
 import ./fen
-import ./samples { position }
+import ./model
+import ./samples { position, Placement }
 
 fn squares_of(move: Move) -> List<Square> { [move.from] + move.via + [move.to] }
 
@@ -70,4 +72,31 @@ test "the numbers of games match the well-known perft figures" {
   expect_counts("W:W25,27,28,30,32-35,37,38:B12-14,16,18,19,21,23,24,26", [
     6, 12, 30, 73, 215, 590, 1944, 6269, 22_369, 88_050,
   ])
+}
+
+fn expect_model_agrees(start: Position) {
+  found = legal_moves(start).map(move => model.Outcome {
+    route: squares_of(move).map(square => Int(square)),
+    removed: board.members(captured(start, move)).map(square => Int(square)),
+    after: play(start, move),
+  })
+
+  expect found.sorted_by(it => it.route[..]) == model.outcomes(start).sorted_by(it => it.route[..])
+}
+
+test "the model agrees on any position" (placements: List<Placement>, turn: Side) {
+  expect_model_agrees(samples.scattered(placements, turn))
+}
+
+test "the model agrees on long captures" {
+  var rng = random.new(1)
+  for _ in 0..2000 { expect_model_agrees(samples.hunting_ground(edit rng)) }
+}
+
+test "the model agrees throughout a game" {
+  var rng = random.new(each(0..10)), reached = board.opening
+  for _ in 0..150 {
+    expect_model_agrees(reached)
+    reached = play(reached, rng.choice(legal_moves(reached)) else break)
+  }
 }

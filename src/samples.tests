@@ -1,5 +1,6 @@
 // Positions for the other tests.
 
+import random
 import ./board { Position, Side, Square }
 import ./fen
 
@@ -18,4 +19,18 @@ pub fn scattered(placements: [Placement], turn: Side) -> Position {
   }
 
   Position { white, black, kings, turn }
+}
+
+// Returns a few pieces of the side to move, most of them kings, among many of their opponent's.
+// Such positions are rich in long captures that have several routes.
+pub fn hunting_ground(edit rng: random.Rng) -> Position {
+  turn = Side.all[rng.below(2)]
+  hunters = 1 + rng.below(3)
+  placements = List.filled_by(hunters + 4 + rng.below(20), i => Placement {
+    square: 1 + rng.below(50),
+    side: if i < hunters { turn } else { turn.opponent() },
+    is_king: rng.chance(if i < hunters { 0.7 } else { 0.2 }),
+  })
+
+  scattered(placements, turn)
 }
