@@ -1,0 +1,33 @@
+// Why a text was refused, and where.
+
+pub type Reason =
+  // There's no tag and no move.
+  | no_game
+  // Something isn't part of the notation, or is out of place.
+  | syntax
+  // A comment or a tag isn't in UTF-8.
+  | encoding
+  // A move has another number than the one that's written before it.
+  | wrong_number
+  // The move can't be played in the position reached.
+  | illegal_move
+  // The capture could be any of several that remove different pieces.
+  | ambiguous_move
+  // A tag is repeated, sets up an impossible position, names another game or denies the result.
+  | bad_tag
+
+// `line` and `column` count from 1, and a column counts characters. `message` is for the typist.
+pub data Problem { reason: Reason, line: Int, column: Int, message: Text }
+
+pub Problem is Shown {
+  fn text(self) -> Text { "line {@line}, column {@column}: {@message}" }
+}
+
+pub fn at(text: [u8], offset: Size, reason: Reason, take message: Text) -> Problem {
+  before = text[..offset]
+  line_start = if before.find_last('\n') is some(newline) { newline + 1 } else { 0 }
+  characters = before[line_start..].count(byte => not is_continuation(byte))
+  Problem { reason, line: before.count(byte => byte == '\n') + 1, column: characters + 1, message }
+}
+
+fn is_continuation(byte: u8) -> Bool { byte is 0x80..=0xbf }

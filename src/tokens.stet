@@ -1,0 +1,212 @@
+// Splits a score into tokens. It works on bytes, since a call from C would abort if it were given
+// a Str that isn't UTF-8.
+
+import ./board { Square }
+import ./notation { Notation }
+import ./problem { Problem, Reason }
+
+// A header line, such as [White "Baba Sy"].
+pub data Tag { name: Text, value: Text }
+
+// How a game ended. It's `unknown` for a game that's unfinished or has no result.
+pub type Outcome = unknown | white_won | black_won | drawn | both_lost
+
+// A win is worth two points in draughts, but many people type it as in chess.
+pub table parse_outcome(text: Str) -> Outcome? {
+  "*"                => :unknown
+  "2-0" or "1-0"     => :white_won
+  "0-2" or "0-1"     => :black_won
+  "1-1" or "1/2-1/2" => :drawn
+  "0-0"              => :both_lost
+  else               => none
+}
+
+pub type Token =
+  | tag(Tag)
+  | number(Int)
+  | move(Notation)
+  | mark(Text)
+  | comment(Text)
+  | open
+  | close
+  | outcome(Outcome)
+  | end
+
+// `start` is where the latest token began.
+pub type Scanner { text: [u8], pub readonly start: Size, pub readonly at: Size }
+  where start <= at <= text.size
+
+pub fn Scanner.new(text: [u8], at: Size) -> Scanner {
+  require at <= text.size
+
+  Scanner { text, start: at, at }
+}
+
+// Returns a Problem that points to the latest token.
+pub fn Scanner.problem(self, reason: Reason, take message: Text) -> Problem {
+  problem.at(@text, @start, reason, message)
+}
+
+const digits = ascii_set("0123456789")
+const blanks = ascii_set(" \t\r\n")
+const line_ends = ascii_set("\r\n")
+const judgments = ascii_set("!?")
+const name_bytes = ascii_set_where(c => c is 'A'..='Z' | 'a'..='z' | '0'..='9' | '_')
+
+pub fn Scanner.next_token(edit self) -> Token {
+  @skip_blanks()
+  while @eat_dots() { @skip_blanks() }
+  @start = @at
+
+  match @text.get(@at) else return :end {
+    '0'..='9' => @read_numeric()
+    '!' | '?' => :mark(@eat_text(@run_size(judgments)))
+    '$' => :mark(@read_glyph())
+    '{' => :comment(@read_comment())
+    '%' | ';' => :comment(@read_line_comment())
+    '[' => :tag(@read_tag())
+    else => @read_punctuation()
+  }
+}
+
+fn Scanner.read_punctuation(edit self) -> Token {
+  if @eat("(!)") { return :mark("(!)") }
+  if @eat("(?)") { return :mark("(?)") }
+  if @eat("(") { return :open }
+  if @eat(")") { return :close }
+  if @eat("*") { return :outcome(:unknown) }
+  fail @problem(:syntax, "expected a move, a comment or a variation")
+}
+
+// Reads a move, a move's number or a result.
+fn Scanner.read_numeric(edit self) -> Token {
+  if @eat("1/2-1/2") { return :outcome(:drawn) }
+  first = @eat_digits()
+  @skip_blanks()
+  if @eat_dots() {
+    return :number(first.to_int() else fail @problem(:wrong_number, "this number is too large"))
+  }
+
+  if @eat("-") or @eat("–") { return @read_plain_move_or_outcome(first) }
+  if @eat_cross() { return :move(@read_capture(first)) }
+  fail @problem(:syntax, "expected a move such as 32-28, or a number such as 12.")
+}
+
+// No move looks like a result, since those name square 0, or square 1 twice.
+fn Scanner.read_plain_move_or_outcome(edit self, first: [u8]) -> Token {
+  @skip_blanks()
+  second = @eat_digits()
+  if first is [a] and second is [b] and parse_outcome("{Char(a)}-{Char(b)}") is some(outcome) {
+    return :outcome(outcome)
+  }
+
+  :move(Notation { from: @square(first), to: @square(second), is_capture: false })
+}
+
+fn Scanner.read_capture(edit self, first: [u8]) -> Notation {
+  var via = List<Square>()
+  loop {
+    @skip_blanks()
+    number = @eat_digits()
+    stop = @square(number)
+    @skip_blanks()
+    if not @eat_cross() {
+      return Notation { from: @square(first), via, to: stop, is_capture: true }
+    }
+
+    via.push(stop)
+  }
+}
+
+fn Scanner.square(self, number: [u8]) -> Square {
+  if number.to_int() is some(n) and Square.of(n) is some(square) { return square }
+  fail @problem(:syntax, "a move needs squares from 1 to 50")
+}
+
+// Reads one of PDN's numbered annotations, such as $14.
+fn Scanner.read_glyph(edit self) -> Text {
+  @at += 1
+  if @eat_digits().is_empty() { fail @problem(:syntax, "expected a number after $") }
+  @decode(@text[@start..@at])
+}
+
+fn Scanner.read_comment(edit self) -> Text {
+  @at += 1
+  size = @text[@at..].find('}') else fail @problem(:syntax, "this comment is never closed")
+  comment = @eat_text(size)
+  @at += 1
+  comment
+}
+
+fn Scanner.read_line_comment(edit self) -> Text {
+  @at += 1
+  @eat_text(@text[@at..].find_in(line_ends) else (@text.size - @at))
+}
+
+fn Scanner.read_tag(edit self) -> Tag {
+  @at += 1
+  @skip_blanks()
+  name = @eat_text(@run_size(name_bytes))
+  @skip_blanks()
+  if not name.is_empty() and @read_quoted() is some(value) {
+    @skip_blanks()
+    if @eat("]") { return Tag { name, value: @decode(value) } }
+  }
+
+  fail @problem(:syntax, `expected a tag such as [White "Baba Sy"]`)
+}
+
+// A backslash escapes a quote or a backslash, and otherwise stands for itself.
+fn Scanner.read_quoted(edit self) -> List<u8>? {
+  if not @eat(`"`) { return none }
+  var value = List<u8>()
+  while @text.get(@at) is some(byte) and not line_ends.has(byte) {
+    @at += 1
+    if byte == '"' { return value }
+    if byte == '\\' and @eat(`"`) {
+      value.push('"')
+    } else {
+      if byte == '\\' { _ = @eat(`\`) }
+      value.push(byte)
+    }
+  }
+
+  none
+}
+
+// Guessing at another encoding could garble a player's name for good, so it's refused.
+fn Scanner.decode(self, bytes: [u8]) -> Text {
+  bytes.utf8() else fail @problem(:encoding, "this text isn't in UTF-8")
+}
+
+// Word processors add byte order marks, and French ones put a no-break space before ! and ?.
+fn Scanner.skip_blanks(edit self) {
+  loop {
+    @at = @text.skip(@at, blanks)
+    if not (@eat("\u{a0}") or @eat("\u{202f}") or @eat("\u{feff}")) { return }
+  }
+}
+
+fn Scanner.eat_dots(edit self) -> Bool { @eat(".") or @eat("…") }
+
+fn Scanner.eat_cross(edit self) -> Bool { @eat("x") or @eat("X") or @eat("×") }
+
+fn Scanner.eat(edit self, expected: Str) -> Bool {
+  if not @text[@at..].starts_with(expected) { return false }
+  @at += expected.size
+  true
+}
+
+// Returns how many of the next bytes are in the set.
+fn Scanner.run_size(self, set: AsciiSet) -> Size { @text.skip(@at, set) - @at }
+
+fn Scanner.eat_digits(edit self) -> [u8] {
+  size = @run_size(digits)
+  @at += size
+  @text[@at - size..@at]
+}
+
+fn Scanner.eat_text(edit self, size: Size) -> Text {
+  @at += size
+  @decode(@text[@at - size..@at])
+}
