@@ -1,0 +1,67 @@
+// A game that has been replayed.
+
+import ./board { Position, Squares }
+import ./moves { Move }
+import ./notation { Notation, Refusal }
+
+// One side's move, with its whole route and the positions on each side of it.
+pub data Ply {
+  // White's move and Black's reply share a number.
+  number: Int,
+  // The index of the ply that this one answers, or none if it's played from the starting position.
+  previous: Size?,
+  move: Move,
+  // The squares of the pieces that it removes, with bit n for square n.
+  captured: Squares,
+  before: Position,
+  after: Position,
+}
+
+// One part of a score.
+pub type Item =
+  // An index into the game's plies.
+  | ply(Size)
+  // A judgment of the latest move, such as !? or $14.
+  | mark(Text)
+  | comment(Text)
+
+// A game whose moves are all legal.
+pub type Game { start: Position, plies: List<Ply> = [], items: List<Item> = [] }
+
+pub fn Game.new(start: Position) -> Game { Game { start } }
+
+// Returns the position before the first move.
+export fn Game.starting_position(self) -> Position { @start }
+
+// Returns every move, in the order of the score.
+export fn Game.all_plies(self) -> [Ply] { @plies }
+
+// Returns the parts of the score, in order.
+export fn Game.all_items(self) -> [Item] { @items }
+
+pub fn Game.position_after(self, previous: Size?) -> Position {
+  if previous is some(index) { @plies[index].after } else { @start }
+}
+
+pub fn Game.number_after(self, previous: Size?) -> Int {
+  ply = @plies[previous else return 1]
+  if ply.before.turn == :black { ply.number + 1 } else { ply.number }
+}
+
+// Adds a move that answers `previous`, and returns its index.
+pub fn Game.play(edit self, previous: Size?, written: Notation) -> Size fails Refusal {
+  before = @position_after(previous)
+  move = notation.resolve(before, written)
+  captured = moves.captured(before, move)
+  after = moves.play(before, move)
+  number = @number_after(previous)
+
+  index = @plies.size
+  @plies.push(Ply { number, previous, move, captured, before, after })
+  @items.push(:ply(index))
+  index
+}
+
+pub fn Game.add_mark(edit self, take mark: Text) { @items.push(:mark(mark)) }
+
+pub fn Game.add_comment(edit self, take comment: Text) { @items.push(:comment(comment)) }
