@@ -8,6 +8,8 @@ import ./notation { Notation, Refusal }
 pub data Ply {
   // White's move and Black's reply share a number.
   number: Int,
+  // How many variations it's inside, which is 0 on the main line.
+  depth: Size,
   // The index of the ply that this one answers, or none if it's played from the starting position.
   previous: Size?,
   move: Move,
@@ -24,8 +26,12 @@ pub type Item =
   // A judgment of the latest move, such as !? or $14.
   | mark(Text)
   | comment(Text)
+  // The items up to the matching end are played in place of the latest move.
+  | variation_start
+  | variation_end
 
-// A game whose moves are all legal.
+// A game whose moves are all legal. Its lists are flat, so variations may nest to any depth without
+// using up the caller's stack.
 pub type Game { start: Position, plies: List<Ply> = [], items: List<Item> = [] }
 
 pub fn Game.new(start: Position) -> Game { Game { start } }
@@ -33,7 +39,7 @@ pub fn Game.new(start: Position) -> Game { Game { start } }
 // Returns the position before the first move.
 export fn Game.starting_position(self) -> Position { @start }
 
-// Returns every move, in the order of the score.
+// Returns every move, in the order of the score, with those of the variations.
 export fn Game.all_plies(self) -> [Ply] { @plies }
 
 // Returns the parts of the score, in order.
@@ -49,7 +55,7 @@ pub fn Game.number_after(self, previous: Size?) -> Int {
 }
 
 // Adds a move that answers `previous`, and returns its index.
-pub fn Game.play(edit self, previous: Size?, written: Notation) -> Size fails Refusal {
+pub fn Game.play(edit self, previous: Size?, depth: Size, written: Notation) -> Size fails Refusal {
   before = @position_after(previous)
   move = notation.resolve(before, written)
   captured = moves.captured(before, move)
@@ -57,7 +63,7 @@ pub fn Game.play(edit self, previous: Size?, written: Notation) -> Size fails Re
   number = @number_after(previous)
 
   index = @plies.size
-  @plies.push(Ply { number, previous, move, captured, before, after })
+  @plies.push(Ply { number, depth, previous, move, captured, before, after })
   @items.push(:ply(index))
   index
 }
@@ -65,3 +71,7 @@ pub fn Game.play(edit self, previous: Size?, written: Notation) -> Size fails Re
 pub fn Game.add_mark(edit self, take mark: Text) { @items.push(:mark(mark)) }
 
 pub fn Game.add_comment(edit self, take comment: Text) { @items.push(:comment(comment)) }
+
+pub fn Game.start_variation(edit self) { @items.push(:variation_start) }
+
+pub fn Game.end_variation(edit self) { @items.push(:variation_end) }

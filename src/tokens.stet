@@ -33,7 +33,7 @@ pub type Token =
   | end
 
 // `start` is where the latest token began.
-pub type Scanner { text: [u8], pub readonly start: Size, pub readonly at: Size }
+pub type Scanner { pub readonly text: [u8], pub readonly start: Size, pub readonly at: Size }
   where start <= at <= text.size
 
 pub fn Scanner.new(text: [u8], at: Size) -> Scanner {
