@@ -1,8 +1,10 @@
 // A game that has been replayed.
 
 import ./board { Position, Squares }
+import ./header { Header }
 import ./moves { Move }
 import ./notation { Notation, Refusal }
+import ./tokens { Outcome, Tag }
 
 // One side's move, with its whole route and the positions on each side of it.
 pub data Ply {
@@ -32,12 +34,26 @@ pub type Item =
 
 // A game whose moves are all legal. Its lists are flat, so variations may nest to any depth without
 // using up the caller's stack.
-pub type Game { start: Position, plies: List<Ply> = [], items: List<Item> = [] }
+pub type Game {
+  header: Header,
+  first_number: Int = 1,
+  plies: List<Ply> = [],
+  items: List<Item> = [],
+}
 
-pub fn Game.new(start: Position) -> Game { Game { start } }
+pub fn Game.new(take header: Header) -> Game { Game { header } }
+
+// Returns the value of a tag, such as "White" or "Event".
+export fn Game.tag(self, name: Str) -> Str? { @header.value(name) }
+
+// Returns the tags, in the order that they were typed.
+export fn Game.all_tags(self) -> List<Tag> { @header.tags() }
+
+// Returns the result, from the end of the score or from its Result tag.
+export fn Game.outcome(self) -> Outcome { @header.outcome }
 
 // Returns the position before the first move.
-export fn Game.starting_position(self) -> Position { @start }
+export fn Game.starting_position(self) -> Position { @header.setup else board.opening }
 
 // Returns every move, in the order of the score, with those of the variations.
 export fn Game.all_plies(self) -> [Ply] { @plies }
@@ -46,12 +62,19 @@ export fn Game.all_plies(self) -> [Ply] { @plies }
 export fn Game.all_items(self) -> [Item] { @items }
 
 pub fn Game.position_after(self, previous: Size?) -> Position {
-  if previous is some(index) { @plies[index].after } else { @start }
+  if previous is some(index) { @plies[index].after } else { @starting_position() }
 }
 
 pub fn Game.number_after(self, previous: Size?) -> Int {
-  ply = @plies[previous else return 1]
+  ply = @plies[previous else return @first_number]
   if ply.before.turn == :black { ply.number + 1 } else { ply.number }
+}
+
+// The first number is a u32 so that counting on from it can't overflow.
+pub fn Game.number_from(edit self, first: u32) {
+  require @plies.is_empty()
+
+  @first_number = first
 }
 
 // Adds a move that answers `previous`, and returns its index.
@@ -75,3 +98,5 @@ pub fn Game.add_comment(edit self, take comment: Text) { @items.push(:comment(co
 pub fn Game.start_variation(edit self) { @items.push(:variation_start) }
 
 pub fn Game.end_variation(edit self) { @items.push(:variation_end) }
+
+pub fn Game.settle(edit self, outcome: Outcome) { @header.settle(outcome) }

@@ -1,25 +1,48 @@
 // Reads a score, and replays each move as it's met.
 
-import ./board { Position }
 import ./explain
 import ./game { Game }
+import ./header { Header }
 import ./notation { Notation }
 import ./problem { Problem }
-import ./tokens { Scanner }
+import ./tokens { Outcome, Scanner }
 
-// Reads a text that holds one game.
+// Reads a text that holds one game. Free the game, or else the problem, when you're done with it.
 export fn read_game(text: [u8]) -> Game fails Problem {
-  var scanner = Scanner.new(text, 0), replay = Replay { game: Game(board.opening) }
+  var scanner = Scanner.new(text, 0)
+  var replay = read_header(edit scanner)
+  replay.read_moves(edit scanner)
+  var replayed = replay.finish(scanner)
+  read_afterword(edit scanner, edit replayed)
+  replayed
+}
+
+// Reads the tags, and any comments before the first move.
+fn read_header(edit scanner: Scanner) -> Replay {
+  var tags = Header.new(), comments = List<Text>()
+  loop {
+    var ahead = scanner
+    match ahead.next_token() {
+      :tag(tag) => tags.add(tag) catch bad { fail ahead.problem(:bad_tag, bad.message) }
+      :comment(comment) => comments.push(comment)
+      else => break
+    }
+
+    scanner = ahead
+  }
+
+  var replay = Replay { takes_any_number: tags.setup is not none, game: Game(tags) }
+  for comment in take comments { replay.game.add_comment(comment) }
+  replay
+}
+
+// Reads the comments after the result, such as how the game was lost.
+fn read_afterword(edit scanner: Scanner, edit replayed: Game) {
   loop {
     match scanner.next_token() {
-      :number(number) => replay.check_number(number, scanner)
-      :move(written) => replay.play(written, scanner)
-      :mark(mark) => replay.add_mark(mark, scanner)
-      :comment(comment) => replay.game.add_comment(comment)
-      :open => replay.open_variation(scanner)
-      :close => replay.close_variation(scanner)
-      :end => return replay.finish(scanner)
-      :tag(_) | :outcome(_) => fail scanner.problem(:syntax, "expected a move")
+      :comment(comment) => replayed.add_comment(comment)
+      :end => return
+      else => fail scanner.problem(:syntax, "the game has already ended")
     }
   }
 }
@@ -27,6 +50,8 @@ export fn read_game(text: [u8]) -> Game fails Problem {
 // A game that's being read. Its methods take the scanner to say where a problem is.
 type Replay {
   game: Game,
+  // A game from a set-up position may begin at any number.
+  takes_any_number: Bool,
   // The ply that the next move answers.
   latest: Size? = none,
   // Whether the line that's being read has a move of its own yet.
@@ -38,8 +63,28 @@ type Replay {
 // The ply that a variation replaces, and the offset of its opening bracket.
 type Branch { replaced: Size, offset: Size }
 
+// Reads up to the result, or the end of the text.
+fn Replay.read_moves(edit self, edit scanner: Scanner) {
+  loop {
+    match scanner.next_token() {
+      :number(number) => @check_number(number, scanner)
+      :move(written) => @play(written, scanner)
+      :mark(mark) => @add_mark(mark, scanner)
+      :comment(comment) => @game.add_comment(comment)
+      :open => @open_variation(scanner)
+      :close => @close_variation(scanner)
+      :outcome(outcome) => return @settle(outcome, scanner)
+      :tag(_) => fail scanner.problem(:syntax, "a tag has to come before the moves")
+      :end => return
+    }
+  }
+}
+
 // Numbers are optional, but a wrong one may mean that the typist skipped a line of the score sheet.
-fn Replay.check_number(self, number: Int, scanner: Scanner) {
+fn Replay.check_number(edit self, number: Int, scanner: Scanner) {
+  if @takes_any_number and u32.of(number) is some(first) and first > 0 { @game.number_from(first) }
+  @takes_any_number = false
+
   expected = @game.number_after(@latest)
   if number != expected {
     fail scanner.problem(:wrong_number, "this is move {expected}, not move {number}")
@@ -56,6 +101,7 @@ fn Replay.play(edit self, written: Notation, scanner: Scanner) {
   }
 
   @has_moved = true
+  @takes_any_number = false
 }
 
 fn Replay.add_mark(edit self, take mark: Text, scanner: Scanner) {
@@ -82,9 +128,22 @@ fn Replay.close_variation(edit self, scanner: Scanner) {
   @game.end_variation()
 }
 
+fn Replay.settle(edit self, outcome: Outcome, scanner: Scanner) {
+  @game.settle(outcome) catch bad { fail scanner.problem(:bad_tag, bad.message) }
+}
+
 fn Replay.finish(take self, scanner: Scanner) -> Game {
   if @branches.last() is some(branch) {
-    fail problem.at(scanner.text, branch.offset, :syntax, "this variation is never closed")
+    fail problem.at(
+      scanner.text,
+      branch.offset,
+      :syntax,
+      "this variation isn't closed before the game ends",
+    )
+  }
+
+  if @game.all_plies().is_empty() and @game.all_tags().is_empty() {
+    fail scanner.problem(:no_game, "a game needs a tag or a move")
   }
 
   take @game

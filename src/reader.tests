@@ -1,5 +1,6 @@
 import ./fen
 import ./moves { Move }
+import ./board
 
 test "the moves are replayed, and a short capture gets its route" {
   replayed = read_game("1. 33-28 18-23 2. 31-27 23-29 3. 34x23 17-22 4. 27x18 13x33")
@@ -51,4 +52,52 @@ test "a misplaced bracket is refused" {
   text = each("(32-28)", "32-28)", "32-28 ()", "32-28 ((31-27))", "32-28 (! 31-27)")
   expect read_game(text) fails Problem { reason: :syntax, .. }
   expect read_game("32-28 (31-27 (33-28)") fails Problem { reason: :syntax, column: 7, .. }
+}
+
+test "tags are kept in order" {
+  replayed = read_game(`% 1963` + "\n" + `[White "Baba Sy"] [GameType "20,W,10,10,N2,0"] 1. 32-28`)
+  expect replayed.all_tags().map(tag => tag.name) == ["White", "GameType"]
+  expect replayed.tag("White") == "Baba Sy" and replayed.tag("Black") is none
+  expect replayed.all_items() == [:comment(" 1963"), :ply(0)]
+}
+
+test "a bad tag is refused" {
+  text = each(`[A "1"] [A "2"]`, `[FEN "W:W28:B28"]`, `[GameType "21"]`, `[Result "2-0"] 0-2`)
+  expect read_game(text) fails Problem { reason: :bad_tag, .. }
+}
+
+test "a game from a set-up position may begin at any number, with either side" {
+  setup = `[FEN "B:W32:B19"] `
+  expect read_game(setup + "41... 19-23 42. 32-28").all_plies().map(ply => ply.number) == [41, 42]
+  expect read_game(setup + "19-23 2. 32-28").all_plies().map(ply => ply.number) == [1, 2]
+
+  text =
+    each("41... 19-23 41. 32-28", "19-23 42. 32-28", "0... 19-23", "9223372036854775807. 19-23")
+  expect read_game(setup + text) fails Problem { reason: :wrong_number, .. }
+}
+
+test "an ambiguous capture is refused" {
+  expect read_game(`[FEN "W:WK47:B14,19,29,31,42"] 1. 47x36`) fails Problem {
+    reason: :ambiguous_move,
+    column: 35,
+    ..,
+  }
+}
+
+test "the result comes from the tag or from the end of the moves" {
+  text = each(`[Result "1-0"] 32-28 *`, `[Result "*"] 32-28 2-0`, `[Result "2-0"] 32-28 1-0`)
+  expect read_game(text).outcome() == :white_won and read_game(text).tag("Result") == "2-0"
+  expect read_game("32-28").outcome() == :unknown
+  expect read_game(`[Result "4-6"] 32-28 1-1`).tag("Result") == "4-6"
+}
+
+test "only comments may follow the result" {
+  expect read_game("32-28 0-2 \{on time}").all_items() == [:ply(0), :comment("on time")]
+  text = each("32-28 1-1 19-23", "32-28 (31-27 2-0)", `32-28 [A "b"]`)
+  expect read_game(text) fails Problem { reason: :syntax, .. }
+}
+
+test "a game needs a tag or a move" {
+  expect read_game(each("", " \n", "*", "\{a} 2-0")) fails Problem { reason: :no_game, .. }
+  expect read_game(`[White "Forfeit"] 0-2`).outcome() == :black_won
 }

@@ -9,7 +9,13 @@ import ./problem { Problem, Reason }
 pub data Tag { name: Text, value: Text }
 
 // How a game ended. It's `unknown` for a game that's unfinished or has no result.
-pub type Outcome = unknown | white_won | black_won | drawn | both_lost
+pub table Outcome | points: Str {
+  unknown         | "*"
+  white_won       | "2-0"
+  black_won       | "0-2"
+  drawn           | "1-1"
+  both_lost       | "0-0"
+}
 
 // A win is worth two points in draughts, but many people type it as in chess.
 pub table parse_outcome(text: Str) -> Outcome? {
