@@ -2,3 +2,4 @@
 
 import ./src/fen
 import ./src/reader
+import ./src/writer
