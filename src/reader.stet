@@ -10,6 +10,24 @@ import ./tokens { Outcome, Scanner }
 // Reads a text that holds one game. Free the game, or else the problem, when you're done with it.
 export fn read_game(text: [u8]) -> Game fails Problem {
   var scanner = Scanner.new(text, 0)
+  replayed = read_one(edit scanner)
+  if scanner.next_token() is not :end { fail scanner.problem(:syntax, "a second game begins here") }
+  replayed
+}
+
+// Reads the game at `offset` in a collection, and moves `offset` past it. Begin with 0. It returns
+// none when there are no more games, and a failure leaves `offset` as it was.
+export fn read_next_game(text: [u8], edit offset: Size) -> Game? fails Problem {
+  require offset <= text.size
+
+  var scanner = Scanner.new(text, offset)
+  if scanner.peek_byte() is none { return none }
+  replayed = read_one(edit scanner)
+  offset = scanner.at
+  replayed
+}
+
+fn read_one(edit scanner: Scanner) -> Game {
   var replay = read_header(edit scanner)
   replay.read_moves(edit scanner)
   var replayed = replay.finish(scanner)
@@ -36,13 +54,27 @@ fn read_header(edit scanner: Scanner) -> Replay {
   replay
 }
 
-// Reads the comments after the result, such as how the game was lost.
+// Reads the comments after the result, such as how the game was lost. Those that begin on a later
+// line introduce the next game, if there is one.
 fn read_afterword(edit scanner: Scanner, edit replayed: Game) {
-  loop {
-    match scanner.next_token() {
-      :comment(comment) => replayed.add_comment(comment)
-      :end => return
-      else => fail scanner.problem(:syntax, "the game has already ended")
+  var ahead = scanner, later = List<Text>()
+  while ahead.peek_byte() != '[' {
+    match ahead.next_token() {
+      :comment(comment)
+          if later.is_empty() and not scanner.text[scanner.at..ahead.start].has('\n') => {
+        replayed.add_comment(comment)
+        scanner = ahead
+      }
+      :comment(comment) => later.push(comment)
+      :end => {
+        for comment in take later { replayed.add_comment(comment) }
+        scanner = ahead
+        return
+      }
+      :number(1) => return
+
+      // A move that was mistyped as a result mustn't cut its game short.
+      else => fail ahead.problem(:syntax, "the game has already ended")
     }
   }
 }
@@ -63,9 +95,9 @@ type Replay {
 // The ply that a variation replaces, and the offset of its opening bracket.
 type Branch { replaced: Size, offset: Size }
 
-// Reads up to the result, or the end of the text.
+// Reads up to the result, the next game's first tag or the end of the text.
 fn Replay.read_moves(edit self, edit scanner: Scanner) {
-  loop {
+  while scanner.peek_byte() != '[' {
     match scanner.next_token() {
       :number(number) => @check_number(number, scanner)
       :move(written) => @play(written, scanner)
@@ -74,7 +106,7 @@ fn Replay.read_moves(edit self, edit scanner: Scanner) {
       :open => @open_variation(scanner)
       :close => @close_variation(scanner)
       :outcome(outcome) => return @settle(outcome, scanner)
-      :tag(_) => fail scanner.problem(:syntax, "a tag has to come before the moves")
+      :tag(_) => panic("the loop stops before a tag")
       :end => return
     }
   }

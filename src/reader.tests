@@ -101,3 +101,39 @@ test "a game needs a tag or a move" {
   expect read_game(each("", " \n", "*", "\{a} 2-0")) fails Problem { reason: :no_game, .. }
   expect read_game(`[White "Forfeit"] 0-2`).outcome() == :black_won
 }
+
+fn read_all(text: Str) -> List<Game> {
+  var offset: Size = 0, games = List<Game>()
+  while read_next_game(text, edit offset) is some(next) { games.push(next) }
+  games
+}
+
+test "a game in a collection ends at its result or at the next game's tags" {
+  games = read_all(`[A "1"] 32-28 [A "2"] 31-27 2-0 1. 33-29 19-23 * [A "4"] 0-0 `)
+  expect games.map(one => one.all_plies().size) == [1, 1, 2, 0]
+  expect games.map(one => one.outcome()) == [:unknown, :white_won, :unknown, :both_lost]
+  expect read_all(" \n").is_empty()
+}
+
+test "a comment between games goes with the line that it's on" {
+  games = read_all("32-28 2-0 \{a} %b\n\{c} \{d}\n[A \"2\"] 31-27 *\n\{e}\n")
+  expect games[0].all_items() == [:ply(0), :comment("a"), :comment("b")]
+  expect games[1].all_items() == [:comment("c"), :comment("d"), :ply(0), :comment("e")]
+}
+
+test "a bad game is placed in the whole collection, and doesn't spoil the one before" {
+  text = "1. 32-28 *\n" + each("[A b]", "1. 32-29")
+  var offset: Size = 0
+  expect read_next_game(text, edit offset) is not none and offset == 10
+  expect read_next_game(text, edit offset) fails Problem { line: 2, .. }
+  expect offset == 10
+}
+
+test "a move that's mistyped as a result doesn't cut a game short" {
+  var offset: Size = 0
+  expect read_next_game("1. 32-28 1-1 2. 37-32", edit offset) fails Problem { reason: :syntax, .. }
+}
+
+test "a second game isn't dropped when one was expected" {
+  expect read_game("1. 32-28 *\n1. 31-27 *") fails Problem { reason: :syntax, line: 2, .. }
+}

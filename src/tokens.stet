@@ -59,12 +59,16 @@ const line_ends = ascii_set("\r\n")
 const judgments = ascii_set("!?")
 const name_bytes = ascii_set_where(c => c is 'A'..='Z' | 'a'..='z' | '0'..='9' | '_')
 
-pub fn Scanner.next_token(edit self) -> Token {
+// Moves to the next token and returns its first byte, or none at the end of the text.
+pub fn Scanner.peek_byte(edit self) -> u8? {
   @skip_blanks()
   while @eat_dots() { @skip_blanks() }
   @start = @at
+  @text.get(@at)
+}
 
-  match @text.get(@at) else return :end {
+pub fn Scanner.next_token(edit self) -> Token {
+  match @peek_byte() else return :end {
     '0'..='9' => @read_numeric()
     '!' | '?' => :mark(@eat_text(@run_size(judgments)))
     '$' => :mark(@read_glyph())
