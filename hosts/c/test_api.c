@@ -1,0 +1,58 @@
+// Checks what a C program sees of a game and of a refusal.
+#undef NDEBUG
+#include <assert.h>
+#include <string.h>
+
+#include "draughts.h"
+
+#define SAYS(text, expected) \
+  ((text).size == strlen(expected) && memcmp((text).data, expected, (text).size) == 0)
+
+static draughts_GameOrProblem read_string(const char *text) {
+  return draughts_read_game((draughts_Bytes){(const uint8_t *)text, strlen(text)});
+}
+
+static void test_a_game(void) {
+  draughts_GameOrProblem read = read_string("[FEN \"W:W32:B19,28\"] 7. 32x14! {fin} 1-0");
+  assert(read.kind == draughts_GameOrProblem_ok);
+  assert(draughts_Game_outcome(&read.ok) == draughts_Outcome_white_won);
+
+  draughts_Position start = draughts_Game_starting_position(&read.ok);
+  assert(draughts_Position_piece_on(&start, 28) == draughts_Piece_black_man);
+
+  draughts_PlySlice plies = draughts_Game_all_plies(&read.ok);
+  assert(plies.size == 1);
+  const draughts_Ply *ply = &plies.data[0];
+  assert(ply->number == 7 && ply->depth == 0 && !ply->previous.is_some);
+  assert(ply->move.from == 32 && ply->move.to == 14);
+  assert(ply->move.via.size == 1 && ply->move.via.data[0] == 23);
+  assert(ply->captured == (1ull << 19 | 1ull << 28));
+  assert(ply->after.white == 1ull << 14 && ply->after.black == 0);
+
+  draughts_ItemSlice items = draughts_Game_all_items(&read.ok);
+  assert(items.size == 3 && items.data[0].kind == draughts_Item_ply);
+  assert(items.data[1].kind == draughts_Item_mark && SAYS(items.data[1].mark, "!"));
+  assert(items.data[2].kind == draughts_Item_comment && SAYS(items.data[2].comment, "fin"));
+
+  draughts_TagList tags = draughts_Game_all_tags(&read.ok);
+  assert(tags.size == 1 && SAYS(tags.data[0].name, "FEN"));
+  draughts_drop_TagList(&tags);
+  draughts_drop_Game(&read.ok);
+}
+
+static void expect_refusal(draughts_GameOrProblem read, draughts_Reason reason, int64_t column) {
+  assert(read.kind == draughts_GameOrProblem_failed);
+  assert(read.failed.reason == reason && read.failed.line == 1 && read.failed.column == column);
+  draughts_drop_Problem(&read.failed);
+}
+
+static void test_refusals(void) {
+  expect_refusal(read_string("1. 32-28 19-23 2. 31-27"), draughts_Reason_illegal_move, 19);
+  expect_refusal(read_string("1. 32-28 {Thi\xe8s}"), draughts_Reason_encoding, 10);
+  expect_refusal(draughts_read_game((draughts_Bytes){NULL, 0}), draughts_Reason_no_game, 1);
+}
+
+int main(void) {
+  test_a_game();
+  test_refusals();
+}
