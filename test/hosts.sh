@@ -46,3 +46,6 @@ expect_failure 1 "$work/bad:2:4: 47x36 is ambiguous: write 47x38x24x13x36 or 47x
   clean "$work/bad"
 expect_failure 1 "$work/missing: No such file or directory" clean "$work/missing"
 expect_failure 2 "usage: archive clean|expand|positions|players FILE" tidy "$work/bad"
+
+# A small stack shows that deep variations don't use it up.
+(ulimit -s 512 && python3 hosts/c/test_large.py $archive)

@@ -1,0 +1,37 @@
+"""Runs very large scores through the archive program, whose path is the argument."""
+import subprocess
+import sys
+import tempfile
+
+KINGS = '[FEN "W:WK50:BK5"]\n'
+
+# The king has 3,060 legal routes here, which is the most that a search for such positions found.
+MAZE = '[FEN "W:WK24:B3,8-12,14,17,20-22,28,30,31,33,34,41-44,K46,K48,K50"]\n'
+MAZE_ROUTE = "24x2x16x27x18x4x15x24x38x47x36x27x49x40x29x7"
+
+# Each has a name, a score, and the number of moves in it.
+CASES = [
+    ("deep variations", "32-28" + "(31-27" * 100_000 + ")" * 100_000, 100_001),
+    ("many variations", "32-28" + "(31-27)" * 100_000, 100_001),
+    ("a long game", KINGS + "50-45 5-10 45-50 10-5 " * 25_000, 100_000),
+    ("many games", '[Round "1"] 1. 32-28 19-23 2. 28x19 14x23 1-1\n' * 10_000, 40_000),
+    ("many tags", "".join(f'[Tag{n} "x"]\n' for n in range(100_000)) + "32-28", 1),
+    ("many comments", "32-28 2-0" + " {é}" * 100_000 + "\n{é}" * 100_000, 1),
+    ("a long comment", "32-28 {" + "é" * 5_000_000 + "}", 1),
+    ("many routes", MAZE + MAZE_ROUTE + f"({MAZE_ROUTE})" * 50, 51),
+]
+
+
+def run(command, score):
+    with tempfile.NamedTemporaryFile() as file:
+        file.write(score)
+        file.flush()
+        return subprocess.check_output([sys.argv[1], command, file.name], timeout=120)
+
+
+for name, text, move_count in CASES:
+    typed = text.encode()
+    positions = run("positions", typed)
+    assert positions.count(b"\n") == move_count, name
+    for command in ["clean", "expand"]:
+        assert run("positions", run(command, typed)) == positions, name
