@@ -20,7 +20,7 @@ pub fn has(squares: Squares, square: Square) -> Bool { (squares & only(square)) 
 // Visits a set's squares, from the lowest number up.
 pub fn members(squares: Squares) -> Members { Members { left: squares } }
 
-pub type Members { left: Squares }
+pub type Members { pub readonly left: Squares }
 
 pub Members is Iterator {
   fn next(edit self) -> Square? {

@@ -40,6 +40,16 @@ pub type Game {
   plies: List<Ply> = [],
   items: List<Item> = [],
 }
+  // Every move is legal in the position that the moves before it have reached.
+  claim every ply in @plies { moves.legal_moves(ply.before).has(ply.move) }
+  claim every ply in @plies { ply.after == moves.play(ply.before, ply.move) }
+  claim every index, ply in @plies {
+    if ply.previous is some(previous) {
+      previous < index and ply.before == @plies[previous].after
+    } else {
+      ply.before == (@header.setup else board.opening)
+    }
+  }
 
 pub fn Game.new(take header: Header) -> Game { Game { header } }
 

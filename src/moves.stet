@@ -9,12 +9,25 @@ pub data Move { from: Square, via: List<Square> = [], to: Square }
 // Returns every legal route. Several may have the same endpoints and remove the same pieces, and of
 // those, one that lands just behind a piece comes before one that flies farther along the line.
 pub fn legal_moves(position: Position) -> List<Move> {
+  claim every move in result { is_possible(position, move) }
+  claim every a in result {
+    every b in result { a.via.size == b.via.size }
+  }
+
   captures = longest_captures(position)
   if captures.is_empty() { plain_moves(position) } else { captures }
 }
 
+// A player moves one of their own pieces, and never puts it on top of another.
+pub spec fn is_possible(position: Position, move: Move) -> Bool {
+  others = (position.white | position.black) & ~board.only(move.from)
+  board.has(position.pieces(position.turn), move.from) and not board.has(others, move.to)
+}
+
 // Returns the pieces that a legal move removes.
 pub fn captured(position: Position, move: Move) -> Squares {
+  claim (result & ~position.pieces(position.turn.opponent())) == 0
+
   var passed: Squares = 0, at = move.from
   for stop in move.via {
     passed |= board.between(at, stop)
@@ -26,6 +39,20 @@ pub fn captured(position: Position, move: Move) -> Squares {
 
 // Returns the position after a legal move.
 pub fn play(position: Position, move: Move) -> Position {
+  claim result.turn != position.turn
+
+  // The piece arrives, its victims leave, and no other piece is touched.
+  spec victims = captured(position, move)
+  claim board.has(result.pieces(position.turn), move.to)
+  claim if is_possible(position, move) {
+    every square: Square {
+      if square != move.to {
+        is_vacated = square == move.from or board.has(victims, square)
+        result.piece_on(square) == if is_vacated { :empty } else { position.piece_on(square) }
+      }
+    }
+  }
+
   side = position.turn
   (from, to) = (board.only(move.from), board.only(move.to))
   removed = captured(position, move)
@@ -41,14 +68,23 @@ pub fn play(position: Position, move: Move) -> Position {
 }
 
 fn plain_moves(position: Position) -> List<Move> {
+  claim every move in result { is_possible(position, move) and move.via.is_empty() }
+
   occupied = position.white | position.black
   var found = List<Move>()
   for from in board.members(position.pieces(position.turn)) {
+    invariant every move in found { is_possible(position, move) and move.via.is_empty() }
+    invariant (_rest.left & ~position.pieces(position.turn)) == 0
+
     is_king = board.has(position.kings, from)
     for direction in Direction.all {
+      invariant every move in found { is_possible(position, move) and move.via.is_empty() }
+
       if not is_king and not is_forward(direction, position.turn) { continue }
       var at = from
       while board.neighbor(at, direction) is some(to) and not board.has(occupied, to) {
+        invariant every move in found { is_possible(position, move) and move.via.is_empty() }
+
         found.push(Move { from, to })
         if not is_king { break }
         at = to
@@ -62,9 +98,17 @@ fn plain_moves(position: Position) -> List<Move> {
 fn is_forward(direction: Direction, side: Side) -> Bool { (direction.rows < 0) == (side == :white) }
 
 fn longest_captures(position: Position) -> List<Move> {
+  claim every move in result { is_possible(position, move) }
+  claim every a in result {
+    every b in result { a.via.size == b.via.size }
+  }
+
   targets = position.pieces(position.turn.opponent())
   var longest = Longest {}, via = List<Square>()
   for from in board.members(position.pieces(position.turn)) {
+    invariant every move in longest.moves { is_possible(position, move) }
+    invariant (_rest.left & ~position.pieces(position.turn)) == 0
+
     obstacles = (position.white | position.black) & ~board.only(from)
     jumper = Jumper { from, is_king: board.has(position.kings, from), obstacles }
     jumper.search(from, targets, edit via, edit longest)
@@ -75,6 +119,7 @@ fn longest_captures(position: Position) -> List<Move> {
 
 // The longest captures that have been found so far. A king counts as one piece, as a man does.
 type Longest { jumps: Size = 0, moves: List<Move> = [] }
+  claim every move in @moves { move.via.size + 1 == @jumps }
 
 fn Longest.offer(edit self, from: Square, via: [Square], to: Square) {
   jumps = via.size + 1
@@ -98,6 +143,9 @@ fn Jumper.search(
   edit longest: Longest,
 ) {
   decreases targets
+  claim every move in longest.moves {
+    (old longest.moves).has(move) or (move.from == @from and not board.has(@obstacles, move.to))
+  }
 
   for direction in Direction.all {
     victim = @square_to_jump(at, direction) else continue
