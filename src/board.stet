@@ -25,7 +25,7 @@ pub type Members { pub readonly left: Squares }
 pub Members is Iterator {
   fn next(edit self) -> Square? {
     if @left == 0 { return none }
-    square: Square = @left.trailing_zeros()
+    square = Square.of(@left.trailing_zeros()) else panic("a set holds only the board's squares")
     @left &= @left - 1
     square
   }

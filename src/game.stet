@@ -9,7 +9,7 @@ import ./tokens { Outcome, Tag }
 // One side's move, with its whole route and the positions on each side of it.
 pub data Ply {
   // White's move and Black's reply share a number.
-  number: Int,
+  number: Size,
   // How many variations it's inside, which is 0 on the main line.
   depth: Size,
   // The index of the ply that this one answers, or none if it's played from the starting position.
@@ -36,7 +36,7 @@ pub type Item =
 // using up the caller's stack.
 pub type Game {
   header: Header,
-  first_number: Int = 1,
+  first_number: u32 = 1,
   plies: List<Ply> = [],
   items: List<Item> = [],
 }
@@ -50,6 +50,7 @@ pub type Game {
       ply.before == (@header.setup else board.opening)
     }
   }
+  claim every index, ply in @plies { ply.number <= @first_number + index }
 
 pub fn Game.new(take header: Header) -> Game { Game { header } }
 
@@ -71,19 +72,22 @@ export fn Game.all_plies(self) -> [Ply] { @plies }
 // Returns the parts of the score, in order.
 export fn Game.all_items(self) -> [Item] { @items }
 
-pub fn Game.position_after(self, previous: Size?) -> Position {
-  if previous is some(index) { @plies[index].after } else { @starting_position() }
+pub fn Game.ply(self, index: Size) -> read Ply {
+  @plies.get(index) else panic("a ply's index comes from `play`")
 }
 
-pub fn Game.number_after(self, previous: Size?) -> Int {
-  ply = @plies[previous else return @first_number]
+pub fn Game.position_after(self, previous: Size?) -> Position {
+  if previous is some(index) { @ply(index).after } else { @starting_position() }
+}
+
+pub fn Game.number_after(self, previous: Size?) -> Size {
+  ply = @ply(previous else return @first_number)
   if ply.before.turn == :black { ply.number + 1 } else { ply.number }
 }
 
 // The first number is a u32 so that counting on from it can't overflow.
 pub fn Game.number_from(edit self, first: u32) {
-  require @plies.is_empty()
-
+  if not @plies.is_empty() { panic("the first number comes before the first move") }
   @first_number = first
 }
 

@@ -9,7 +9,7 @@ pub data Move { from: Square, via: List<Square> = [], to: Square }
 // Returns every legal route. Several may have the same endpoints and remove the same pieces, and of
 // those, one that lands just behind a piece comes before one that flies farther along the line.
 pub fn legal_moves(position: Position) -> List<Move> {
-  claim every move in result { is_possible(position, move) }
+  claim every move in result { is_playable(position, move) }
   claim every a in result {
     every b in result { a.via.size == b.via.size }
   }
@@ -19,7 +19,7 @@ pub fn legal_moves(position: Position) -> List<Move> {
 }
 
 // A player moves one of their own pieces, and never puts it on top of another.
-pub spec fn is_possible(position: Position, move: Move) -> Bool {
+pub spec fn is_playable(position: Position, move: Move) -> Bool {
   others = (position.white | position.black) & ~board.only(move.from)
   board.has(position.pieces(position.turn), move.from) and not board.has(others, move.to)
 }
@@ -39,17 +39,16 @@ pub fn captured(position: Position, move: Move) -> Squares {
 
 // Returns the position after a legal move.
 pub fn play(position: Position, move: Move) -> Position {
+  proved require is_playable(position, move)
   claim result.turn != position.turn
 
   // The piece arrives, its victims leave, and no other piece is touched.
   spec victims = captured(position, move)
   claim board.has(result.pieces(position.turn), move.to)
-  claim if is_possible(position, move) {
-    every square: Square {
-      if square != move.to {
-        is_vacated = square == move.from or board.has(victims, square)
-        result.piece_on(square) == if is_vacated { :empty } else { position.piece_on(square) }
-      }
+  claim every square: Square {
+    if square != move.to {
+      is_vacated = square == move.from or board.has(victims, square)
+      result.piece_on(square) == if is_vacated { :empty } else { position.piece_on(square) }
     }
   }
 
@@ -64,26 +63,27 @@ pub fn play(position: Position, move: Move) -> Position {
   kings = (position.kings & ~from & ~removed) | (if ends_as_king { to } else { 0 })
 
   (white, black) = if side == :white { (own, others) } else { (others, own) }
+  prove board.is_possible(white, black, kings) by bits
   Position { white, black, kings, turn: side.opponent() }
 }
 
 fn plain_moves(position: Position) -> List<Move> {
-  claim every move in result { is_possible(position, move) and move.via.is_empty() }
+  claim every move in result { is_playable(position, move) and move.via.is_empty() }
 
   occupied = position.white | position.black
   var found = List<Move>()
   for from in board.members(position.pieces(position.turn)) {
-    invariant every move in found { is_possible(position, move) and move.via.is_empty() }
+    invariant every move in found { is_playable(position, move) and move.via.is_empty() }
     invariant (_rest.left & ~position.pieces(position.turn)) == 0
 
     is_king = board.has(position.kings, from)
     for direction in Direction.all {
-      invariant every move in found { is_possible(position, move) and move.via.is_empty() }
+      invariant every move in found { is_playable(position, move) and move.via.is_empty() }
 
       if not is_king and not is_forward(direction, position.turn) { continue }
       var at = from
       while board.neighbor(at, direction) is some(to) and not board.has(occupied, to) {
-        invariant every move in found { is_possible(position, move) and move.via.is_empty() }
+        invariant every move in found { is_playable(position, move) and move.via.is_empty() }
 
         found.push(Move { from, to })
         if not is_king { break }
@@ -98,7 +98,7 @@ fn plain_moves(position: Position) -> List<Move> {
 fn is_forward(direction: Direction, side: Side) -> Bool { (direction.rows < 0) == (side == :white) }
 
 fn longest_captures(position: Position) -> List<Move> {
-  claim every move in result { is_possible(position, move) }
+  claim every move in result { is_playable(position, move) }
   claim every a in result {
     every b in result { a.via.size == b.via.size }
   }
@@ -106,7 +106,7 @@ fn longest_captures(position: Position) -> List<Move> {
   targets = position.pieces(position.turn.opponent())
   var longest = Longest {}, via = List<Square>()
   for from in board.members(position.pieces(position.turn)) {
-    invariant every move in longest.moves { is_possible(position, move) }
+    invariant every move in longest.moves { is_playable(position, move) }
     invariant (_rest.left & ~position.pieces(position.turn)) == 0
 
     obstacles = (position.white | position.black) & ~board.only(from)

@@ -24,6 +24,8 @@ pub Problem is Shown {
 }
 
 pub fn at(text: [u8], offset: Size, reason: Reason, take message: Text) -> Problem {
+  require offset <= text.size
+
   before = text[..offset]
   line_start = if before.find_last('\n') is some(newline) { newline + 1 } else { 0 }
   characters = before[line_start..].count(byte => not is_continuation(byte))

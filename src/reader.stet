@@ -60,8 +60,7 @@ fn read_afterword(edit scanner: Scanner, edit replayed: Game) {
   var ahead = scanner, later = List<Text>()
   while ahead.peek_byte() != '[' {
     match ahead.next_token() {
-      :comment(comment)
-          if later.is_empty() and not scanner.text[scanner.at..ahead.start].has('\n') => {
+      :comment(comment) if later.is_empty() and not scanner.is_at_line_end() => {
         replayed.add_comment(comment)
         scanner = ahead
       }
@@ -92,8 +91,8 @@ type Replay {
   branches: List<Branch> = [],
 }
 
-// The ply that a variation replaces, and the offset of its opening bracket.
-type Branch { replaced: Size, offset: Size }
+// The ply that a variation replaces, and the scanner as it stood at the opening bracket.
+type Branch { replaced: Size, bracket: Scanner }
 
 // Reads up to the result, the next game's first tag or the end of the text.
 fn Replay.read_moves(edit self, edit scanner: Scanner) {
@@ -142,13 +141,15 @@ fn Replay.add_mark(edit self, take mark: Text, scanner: Scanner) {
 }
 
 fn Replay.open_variation(edit self, scanner: Scanner) {
+  from scanner
+
   if not @has_moved {
     fail scanner.problem(:syntax, "a variation has to follow the move it replaces")
   }
 
   replaced = @latest else panic("a line that has moved has a latest ply")
-  @branches.push(Branch { replaced, offset: scanner.start })
-  @latest = @game.all_plies()[replaced].previous
+  @branches.push(Branch { replaced, bracket: scanner })
+  @latest = @game.ply(replaced).previous
   @has_moved = false
   @game.start_variation()
 }
@@ -166,12 +167,7 @@ fn Replay.settle(edit self, outcome: Outcome, scanner: Scanner) {
 
 fn Replay.finish(take self, scanner: Scanner) -> Game {
   if @branches.last() is some(branch) {
-    fail problem.at(
-      scanner.text,
-      branch.offset,
-      :syntax,
-      "this variation isn't closed before the game ends",
-    )
+    fail branch.bracket.problem(:syntax, "this variation isn't closed before the game ends")
   }
 
   if @game.all_plies().is_empty() and @game.all_tags().is_empty() {

@@ -39,8 +39,7 @@ pub type Token =
   | end
 
 // `start` is where the latest token began.
-pub type Scanner { pub readonly text: [u8], pub readonly start: Size, pub readonly at: Size }
-  where start <= at <= text.size
+pub type Scanner { text: [u8], start: Size, pub readonly at: Size } where start <= at <= text.size
 
 pub fn Scanner.new(text: [u8], at: Size) -> Scanner {
   require at <= text.size
@@ -55,9 +54,14 @@ pub fn Scanner.problem(self, reason: Reason, take message: Text) -> Problem {
 
 const digits = ascii_set("0123456789")
 const blanks = ascii_set(" \t\r\n")
+const spaces = ascii_set(" \t")
 const line_ends = ascii_set("\r\n")
 const judgments = ascii_set("!?")
 const name_bytes = ascii_set_where(c => c is 'A'..='Z' | 'a'..='z' | '0'..='9' | '_')
+
+pub fn Scanner.is_at_line_end(self) -> Bool {
+  @text.get(@text.skip(@at, spaces)) is some(byte) and line_ends.has(byte)
+}
 
 // Moves to the next token and returns its first byte, or none at the end of the text.
 pub fn Scanner.peek_byte(edit self) -> u8? {
@@ -71,15 +75,16 @@ pub fn Scanner.next_token(edit self) -> Token {
   match @peek_byte() else return :end {
     '0'..='9' => @read_numeric()
     '!' | '?' => :mark(@eat_text(@run_size(judgments)))
-    '$' => :mark(@read_glyph())
-    '{' => :comment(@read_comment())
-    '%' | ';' => :comment(@read_line_comment())
-    '[' => :tag(@read_tag())
-    else => @read_punctuation()
+    else => @read_symbolic()
   }
 }
 
-fn Scanner.read_punctuation(edit self) -> Token {
+// Reads a token that begins with a symbol.
+fn Scanner.read_symbolic(edit self) -> Token {
+  if @eat("$") { return :mark(@read_glyph()) }
+  if @eat("\{") { return :comment(@read_comment()) }
+  if @eat("%") or @eat(";") { return :comment(@read_line_comment()) }
+  if @eat("[") { return :tag(@read_tag()) }
   if @eat("(!)") { return :mark("(!)") }
   if @eat("(?)") { return :mark("(?)") }
   if @eat("(") { return :open }
@@ -133,15 +138,13 @@ fn Scanner.square(self, number: [u8]) -> Square {
   fail @problem(:syntax, "a move needs squares from 1 to 50")
 }
 
-// Reads one of PDN's numbered annotations, such as $14.
+// Reads the rest of one of PDN's numbered annotations, such as $14.
 fn Scanner.read_glyph(edit self) -> Text {
-  @at += 1
   if @eat_digits().is_empty() { fail @problem(:syntax, "expected a number after $") }
   @decode(@text[@start..@at])
 }
 
 fn Scanner.read_comment(edit self) -> Text {
-  @at += 1
   size = @text[@at..].find('}') else fail @problem(:syntax, "this comment is never closed")
   comment = @eat_text(size)
   @at += 1
@@ -149,12 +152,10 @@ fn Scanner.read_comment(edit self) -> Text {
 }
 
 fn Scanner.read_line_comment(edit self) -> Text {
-  @at += 1
   @eat_text(@text[@at..].find_in(line_ends) else (@text.size - @at))
 }
 
 fn Scanner.read_tag(edit self) -> Tag {
-  @at += 1
   @skip_blanks()
   name = @eat_text(@run_size(name_bytes))
   @skip_blanks()
@@ -217,6 +218,8 @@ fn Scanner.eat_digits(edit self) -> [u8] {
 }
 
 fn Scanner.eat_text(edit self, size: Size) -> Text {
+  require size <= @text.size - @at
+
   @at += size
   @decode(@text[@at - size..@at])
 }

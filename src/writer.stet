@@ -20,8 +20,9 @@ export fn write_game(game: Game, routes: Routes) -> Text {
   items = game.all_items()
   for index, item in items {
     match item {
-      :ply(at) => page.add_word(ply_text(game.all_plies()[at], is_interrupted, routes))
-      :mark(mark) if items[index - 1] is :ply(_) and not mark.starts_with("$") => page.attach(mark)
+      :ply(at) => page.add_word(ply_text(game.ply(at), is_interrupted, routes))
+      :mark(mark) if items.get(index - 1) is some(:ply(_)) and not mark.starts_with("$") =>
+        page.attach(mark)
       :mark(mark) => page.add_word(mark)
 
       // Braces can't hold a closing brace, so this one was typed as a line comment.
