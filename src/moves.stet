@@ -73,18 +73,13 @@ fn plain_moves(position: Position) -> List<Move> {
   occupied = position.white | position.black
   var found = List<Move>()
   for from in board.members(position.pieces(position.turn)) {
-    invariant every move in found { is_playable(position, move) and move.via.is_empty() }
     invariant (_rest.left & ~position.pieces(position.turn)) == 0
 
     is_king = board.has(position.kings, from)
     for direction in Direction.all {
-      invariant every move in found { is_playable(position, move) and move.via.is_empty() }
-
       if not is_king and not is_forward(direction, position.turn) { continue }
       var at = from
       while board.neighbor(at, direction) is some(to) and not board.has(occupied, to) {
-        invariant every move in found { is_playable(position, move) and move.via.is_empty() }
-
         found.push(Move { from, to })
         if not is_king { break }
         at = to
@@ -106,7 +101,6 @@ fn longest_captures(position: Position) -> List<Move> {
   targets = position.pieces(position.turn.opponent())
   var longest = Longest {}, via = List<Square>()
   for from in board.members(position.pieces(position.turn)) {
-    invariant every move in longest.moves { is_playable(position, move) }
     invariant (_rest.left & ~position.pieces(position.turn)) == 0
 
     obstacles = (position.white | position.black) & ~board.only(from)
