@@ -1,8 +1,29 @@
-// Reads and writes scores of international draughts, for a program in C.
+// Reads and writes scores of international draughts, for a program in C. The methods of Game and
+// Position are exported too, from src/game.stet and src/board.stet.
 
 // A panic would abort the caller's process.
 must only panic explicitly
 
+import ./src/board { Position }
 import ./src/fen
+import ./src/game { Game }
+import ./src/problem { Problem }
 import ./src/reader
-import ./src/writer
+import ./src/writer { Routes }
+
+// Reads a text that holds one game. Free the game, or else the problem, when you're done with it.
+export fn read_game(text: [u8]) -> Game fails Problem { reader.read_game(text) }
+
+// Reads the game at `offset` in a collection, and moves `offset` past it. Begin with 0. It returns
+// none when there are no more games, and a failure leaves `offset` as it was.
+export fn read_next_game(text: [u8], edit offset: Size) -> Game? fails Problem {
+  require offset <= text.size
+
+  reader.read_next_game(text, edit offset)
+}
+
+// Returns the game's score, which ends with its result and a newline. Free it when you're done.
+export fn write_game(game: Game, routes: Routes) -> Text { writer.write_game(game, routes) }
+
+// Returns the position as the value of a FEN tag, such as "W:W32,K47:B19,23".
+export fn to_fen(position: Position) -> Text { fen.to_fen(position) }

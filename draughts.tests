@@ -1,8 +1,7 @@
 // Whole scores, typed at random from the model's moves, and then read, written and read again.
 
 import random
-import ./src/board { Position }
-import ./src/game { Game }
+import ./src/board
 import ./src/model
 import ./src/samples
 
@@ -72,10 +71,10 @@ fn expect_same_as_typed(replayed: Game, typist: Typist) {
 }
 
 fn expect_round_trip(typist: Typist) {
-  first = reader.read_game(typist.text)
+  first = read_game(typist.text)
   expect_same_as_typed(first, typist)
-  for routes in writer.Routes.all {
-    second = reader.read_game(writer.write_game(first, routes))
+  for routes in Routes.all {
+    second = read_game(write_game(first, routes))
     expect_same_as_typed(second, typist)
     expect second == first
   }
@@ -91,7 +90,7 @@ test "a study full of long captures keeps every position" {
   var rng = random.new(3)
   for seed in 0..500 {
     start = samples.hunting_ground(edit rng)
-    var typist = Typist { rng: random.new(seed), text: "[FEN \"{fen.to_fen(start)}\"]" }
+    var typist = Typist { rng: random.new(seed), text: "[FEN \"{to_fen(start)}\"]" }
     typist.type_line(start, 1 + rng.below(60), 4, 0)
     expect_round_trip(typist)
   }
@@ -100,8 +99,8 @@ test "a study full of long captures keeps every position" {
 test "any comment or tag value is kept" (comment: Text, value: Text) {
   (kept, name) = (comment.replace("}", ""), value.replace("\n", "").replace("\r", ""))
   escaped = name.replace(`\`, `\\`).replace(`"`, `\"`)
-  first = reader.read_game("[White \"{escaped}\"] \{{kept}} 32-28")
-  second = reader.read_game(writer.write_game(first, :when_needed))
+  first = read_game("[White \"{escaped}\"] \{{kept}} 32-28")
+  second = read_game(write_game(first, :when_needed))
   expect second.tag("White") == name and second.all_items() == [:comment(kept), :ply(0)]
 }
 
@@ -137,9 +136,9 @@ test "a jumble of tokens is either refused or reads back" {
   for _ in 0..100_000 {
     var text = ""
     for _ in 0..=rng.below(8) { text.add(fragments[rng.below(fragments.size)]) }
-    first = reader.read_game(text) catch _ { continue }
-    written = writer.write_game(first, :when_needed)
-    second = reader.read_game(written)
+    first = read_game(text) catch _ { continue }
+    written = write_game(first, :when_needed)
+    second = read_game(written)
     expect second.all_plies() == first.all_plies() and second.all_items() == first.all_items()
     expect second.all_tags() == first.all_tags() and second.outcome() == first.outcome()
     accepted += 1

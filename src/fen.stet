@@ -53,8 +53,7 @@ table parse_side(letter: Str) -> Side? {
   else => none
 }
 
-// Returns the position as the value of a FEN tag, such as "W:W32,K47:B19,23".
-export fn to_fen(position: Position) -> Text {
+pub fn to_fen(position: Position) -> Text {
   turn = if position.turn == :white { "W" } else { "B" }
   white = list_pieces(position.white, position.kings)
   black = list_pieces(position.black, position.kings)

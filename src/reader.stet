@@ -7,17 +7,14 @@ import ./notation { Notation }
 import ./problem { Problem }
 import ./tokens { Outcome, Scanner }
 
-// Reads a text that holds one game. Free the game, or else the problem, when you're done with it.
-export fn read_game(text: [u8]) -> Game fails Problem {
+pub fn read_game(text: [u8]) -> Game fails Problem {
   var scanner = Scanner.new(text, 0)
   replayed = read_one(edit scanner)
   if scanner.next_token() is not :end { fail scanner.problem(:syntax, "a second game begins here") }
   replayed
 }
 
-// Reads the game at `offset` in a collection, and moves `offset` past it. Begin with 0. It returns
-// none when there are no more games, and a failure leaves `offset` as it was.
-export fn read_next_game(text: [u8], edit offset: Size) -> Game? fails Problem {
+pub fn read_next_game(text: [u8], edit offset: Size) -> Game? fails Problem {
   require offset <= text.size
 
   var scanner = Scanner.new(text, offset)

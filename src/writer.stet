@@ -9,8 +9,7 @@ pub type Routes =
   | when_needed
   | always
 
-// Returns the game's score, which ends with its result and a newline. Free it when you're done.
-export fn write_game(game: Game, routes: Routes) -> Text {
+pub fn write_game(game: Game, routes: Routes) -> Text {
   var page = Page {}
   for tag in game.all_tags() { page.add_line("[{tag.name} {quoted(tag.value)}]") }
   if not page.text.is_empty() { page.add_line("") }
