@@ -16,3 +16,27 @@
 4. Reading a written score gives back every position, including those in variations.
 5. No comment, variation, tag or result is lost between reading and writing.
 6. No text, however damaged, crashes the archive program. It's refused with a line and a column.
+
+## Other rules
+- Routes with the same endpoints that remove the same pieces are one move, and the library picks
+  the route. Where a king goes straight on, the stop that's written is the square just behind its
+  victim, as PDN asks.
+- A capture typed with `-`, or a plain move typed with `x`, is refused, since it suggests that an
+  earlier move was mistyped. `X`, `×`, `–`, `…`, no-break spaces and byte order marks are accepted.
+- A wrong move number is refused. A game begins at 1, unless it has a FEN tag, when its first move
+  may have any number from 1 to 4,294,967,295.
+- A variation needs a move of its own, and can't hold a result. A mark has to follow a move.
+- A game needs a tag or a move.
+- Comments and tags have to be UTF-8. Convert an older file first.
+- A comment's text is kept exactly. It's written in braces, unless it holds a `}`. Comments among
+  the tags or after the result are written just inside the moves.
+- Tags are kept as typed and in order, and their names are case-sensitive. A repeated tag is
+  refused, and so is a GameType other than 20.
+- A FEN is refused if it names a square twice or has an uncrowned man on its far row. It may have
+  any number of pieces.
+- Results are written in draughts points, in the Result tag too. A tag that contradicts the final
+  result is refused, but `*` contradicts nothing. A tag such as "4-6" is kept, and not compared.
+- In a collection, a game ends at its result or at the tag after its moves. The next begins with a
+  tag or `1.`. A comment on the result's line stays with its game, and one on a later line goes
+  with the next game, if there is one. Reading stops at the first game that's refused.
+- Lines are filled to 80 bytes, but a comment or a move with its brackets is never split.
