@@ -2,97 +2,48 @@
 
 import random
 import ./src/board
-import ./src/model
 import ./src/samples
+import ./src/typist { Typist, contents }
 
-// A score, with what a reader should find in it.
-type Typist {
-  rng: random.Rng,
-  text: Text = "",
-  steps: List<(Position, Position)> = [],
-  comments: List<Text> = [],
-}
-
-fn Typist.pick(edit self, choices: [Str]) -> Text { choices[@rng.below(choices.size)] }
-
-fn Typist.type_line(edit self, start: Position, first_number: Int, length: Int, depth: Int) {
-  var reached = start, number = first_number
-  for _ in 0..length {
-    outcomes = model.outcomes(reached)
-    chosen = @rng.choice(outcomes) else return
-    dots = if reached.turn == :white { "." } else { "..." }
-    if @steps.is_empty() or @rng.chance(0.6) { @text.add(" {number}{dots}") }
-    @type_move(chosen, outcomes)
-    @steps.push((reached, chosen.after))
-    @type_remarks()
-
-    while depth < 3 and @rng.chance(0.15) {
-      @text.add("(")
-      variation_length = 1 + @rng.below(5)
-      @type_line(reached, number, variation_length, depth + 1)
-      @text.add(")")
-    }
-
-    if reached.turn == :black { number += 1 }
-    reached = chosen.after
-  }
-}
-
-fn Typist.type_move(edit self, chosen: model.Outcome, outcomes: [model.Outcome]) {
-  (from, to) = (chosen.route[0], chosen.route[chosen.route.size - 1])
-  is_clear = outcomes.all(other => {
-    other.route[0] != from or other.route.last() != to or other.removed == chosen.removed
-  })
-
-  squares: List<Int> = if is_clear and @rng.chance(0.7) { [from, to] } else { chosen.route }
-  separator = if chosen.removed.is_empty() { @pick(["-", " - "]) } else { @pick(["x", " X ", "×"]) }
-  blank = @pick([" ", "\r\n", "\t "])
-  @text.add(blank + squares.map(square => "{square}").join(separator))
-}
-
-fn Typist.type_remarks(edit self) {
-  while @rng.chance(0.15) {
-    mark = @pick(["!", "?!", "(!)", "$3"])
-    @text.add(" {mark}")
-  }
-
-  while @rng.chance(0.1) {
-    comment = @pick(["", "très fort", " 2. 32-28 (*) ", "two\r\nlines", "a } b", "% [A \{"])
-    @text.add(if comment.has('}') { " ;{comment}\n" } else { "\{{comment}}" })
-    @comments.push(comment)
-  }
-}
-
-fn expect_same_as_typed(replayed: Game, typist: Typist) {
-  expect replayed.all_plies().map(ply => (ply.before, ply.after)) == typist.steps
-  comments =
-    replayed.all_items().filter_map(item => if item is :comment(text) { text } else { none })
-  expect comments.map(text => copy text) == typist.comments
-}
-
-fn expect_round_trip(typist: Typist) {
-  first = read_game(typist.text)
-  expect_same_as_typed(first, typist)
-  for routes in Routes.all {
-    second = read_game(write_game(first, routes))
-    expect_same_as_typed(second, typist)
-    expect second == first
-  }
+fn expect_round_trip(typed: Typist) {
+  first = read_game(typed.text)
+  expect contents(first) == typed.game
+  for routes in Routes.all { expect read_game(write_game(first, routes)) == first }
 }
 
 test "a game from the opening position keeps every position" {
-  var typist = Typist { rng: random.new(each(0..30)) }
-  typist.type_line(board.opening, 1, 120, 0)
-  expect_round_trip(typist)
+  var typed = Typist { rng: random.new(each(0..30)) }
+  typed.type_line(board.opening, 1, 120, 0)
+  expect_round_trip(typed)
 }
 
 test "a study full of long captures keeps every position" {
   var rng = random.new(3)
   for seed in 0..500 {
     start = samples.hunting_ground(edit rng)
-    var typist = Typist { rng: random.new(seed), text: "[FEN \"{to_fen(start)}\"]" }
-    typist.type_line(start, 1 + rng.below(60), 4, 0)
-    expect_round_trip(typist)
+    var typed = Typist { rng: random.new(seed) }
+    typed.set_up(start)
+    typed.type_line(start, 1 + rng.below(60), 4, 0)
+    expect_round_trip(typed)
+  }
+}
+
+fn read_collection(text: [u8]) -> List<Game> {
+  var offset: Size = 0, games = List<Game>()
+  while read_next_game(text, edit offset) is some(next) { games.push(next) }
+  games
+}
+
+test "each game of a collection keeps its own tags, comments and result" (seed: u64) {
+  var typed = Typist { rng: random.new(seed) }
+  expected = typed.type_collection(8)
+  games = read_collection(typed.text)
+  expect games.map(contents) == expected
+
+  // An archive may put a blank line between scores, or nothing.
+  for routes in Routes.all {
+    scores = games.map(one => write_game(one, routes))
+    expect read_collection(scores.join("")) == games and read_collection(scores.join("\n")) == games
   }
 }
 
