@@ -121,6 +121,11 @@ test "a comment between games goes with the line that it's on" {
   expect games[1].all_items() == [:comment("c"), :comment("d"), :ply(0), :comment("e")]
 }
 
+test "no kind of blank at the end of the result's line hides that the line has ended" {
+  games = read_all("32-28 2-0" + each("\u{a0}", "\u{202f}", "\u{feff}", ".") + "\n\{a} 1. 31-27")
+  expect games.map(one => copy one.all_items()) == [[:ply(0)], [:comment("a"), :ply(0)]]
+}
+
 test "a bad game is placed in the whole collection, and doesn't spoil the one before" {
   text = "1. 32-28 *\n" + each("[A b]", "1. 32-29")
   var offset: Size = 0

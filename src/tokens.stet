@@ -54,13 +54,15 @@ pub fn Scanner.problem(self, reason: Reason, take message: Text) -> Problem {
 
 const digits = ascii_set("0123456789")
 const blanks = ascii_set(" \t\r\n")
-const spaces = ascii_set(" \t")
 const line_ends = ascii_set("\r\n")
 const judgments = ascii_set("!?")
 const name_bytes = ascii_set_where(c => c is 'A'..='Z' | 'a'..='z' | '0'..='9' | '_')
 
+// Returns whether the next token begins on a later line.
 pub fn Scanner.is_at_line_end(self) -> Bool {
-  @text.get(@text.skip(@at, spaces)) is some(byte) and line_ends.has(byte)
+  var ahead = self
+  _ = ahead.peek_byte()
+  @text[@at..ahead.at].find_in(line_ends) is not none
 }
 
 // Moves to the next token and returns its first byte, or none at the end of the text.

@@ -52,7 +52,7 @@ pub fn Typist.type_collection(edit self, count: Int) -> List<Contents> {
     is_closed = @game.steps.is_empty() or @rng.chance(0.7)
     if is_closed { @type_result() }
     if index == count - 1 { @type_comments(0.3) }
-    @text.add(@pick(["\n", " \r\n", "\t\n\n"]))
+    @text.add(@pick(["\n", " \r\n", "\t\n\n", "\u{a0}\n", "\u{feff}\r"]))
     games.push(@game)
   }
 
