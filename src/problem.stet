@@ -26,10 +26,17 @@ pub Problem is Shown {
 pub fn at(text: [u8], offset: Size, reason: Reason, take message: Text) -> Problem {
   require offset <= text.size
 
-  before = text[..offset]
-  line_start = if before.find_last('\n') is some(newline) { newline + 1 } else { 0 }
-  characters = before[line_start..].count(byte => not is_continuation(byte))
-  Problem { reason, line: before.count(byte => byte == '\n') + 1, column: characters + 1, message }
+  var line = 1, column = 1
+  for index, byte in text[..offset] {
+    // A carriage return alone ends a line too, as it does for a comment or a tag.
+    if byte == '\n' or (byte == '\r' and text.get(index + 1) != '\n') {
+      (line, column) = (line + 1, 1)
+    } else if not is_continuation(byte) {
+      column += 1
+    }
+  }
+
+  Problem { reason, line, column, message }
 }
 
 fn is_continuation(byte: u8) -> Bool { byte is 0x80..=0xbf }

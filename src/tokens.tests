@@ -56,3 +56,8 @@ expect scan(concat(["\{Thi", [0xe8], "s}"])) fails Problem { reason: :encoding, 
 test "a problem's column counts characters" {
   expect scan("1. 32-28\r\n\{été} 19-53") fails Problem { line: 2, column: 7, .. }
 }
+
+test "each kind of line end counts once" {
+  line_end = each("\n", "\r\n", "\r")
+  expect scan("32-28 %a{line_end}{line_end} 19-53") fails Problem { line: 3, column: 2, .. }
+}
