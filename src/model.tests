@@ -43,6 +43,17 @@ pub fn outcomes(position: Position) -> List<Outcome> {
   captures.filter(capture => capture.removed.size == most)
 }
 
+// Returns whether leaving out some of a route's stops, but not its ends, gives these squares.
+pub fn abbreviates(squares: [Int], route: [Int]) -> Bool {
+  if squares.size < 2 or squares[0] != route[0] or squares.last() != route.last() { return false }
+  var rest = route[1..route.size - 1]
+  for stop in squares[1..squares.size - 1] {
+    rest = rest[(rest.find(stop) else return false) + 1..]
+  }
+
+  true
+}
+
 fn can_step(others: Grid, stone: Stone, from: Cell, to: Cell) -> Bool {
   passed = cells_between(from, to) else return false
   forward = if stone.side == :white { -1 } else { 1 }

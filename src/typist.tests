@@ -31,14 +31,28 @@ pub fn contents(replayed: Game) -> Contents {
   }
 }
 
+// A token, and the offset where it was typed.
+pub data Word { start: Size, text: Text }
+
 // `game` is the one that's being typed.
-pub data Typist { rng: random.Rng, text: Text = "", game: Contents = Contents {} }
+pub data Typist {
+  rng: random.Rng,
+  text: Text = "",
+  words: List<Word> = [],
+  game: Contents = Contents {},
+}
 
 fn Typist.pick(edit self, choices: [Str]) -> Text { choices[@rng.below(choices.size)] }
 
 fn Typist.type_token(edit self, token: Str) {
   blank = @pick([" ", " ", "\r\n", "\t "])
-  @text.add(blank + token)
+  @text.add(blank)
+  @type_at_once(token)
+}
+
+fn Typist.type_at_once(edit self, token: Str) {
+  @words.push(Word { start: @text.size, text: token })
+  @text.add(token)
 }
 
 pub fn Typist.type_collection(edit self, count: Int) -> List<Contents> {
@@ -107,7 +121,8 @@ fn Typist.type_result(edit self) {
 
   while @rng.chance(0.3) {
     comment = @pick(["on time", "two\nlines"])
-    @text.add(" \{{comment}}")
+    @text.add(" ")
+    @type_at_once("\{{comment}}")
     @game.items.push(:comment(comment))
   }
 }
@@ -133,14 +148,14 @@ pub fn Typist.type_line(edit self, start: Position, first_number: Int, length: I
 }
 
 fn Typist.type_variation(edit self, start: Position, number: Int, depth: Int) {
-  @text.add("(")
+  @type_at_once("(")
   @game.items.push(:variation_start)
   @type_comments(0.1)
 
   length = 1 + @rng.below(5)
   @type_line(start, number, length, depth)
 
-  @text.add(")")
+  @type_at_once(")")
   @game.items.push(:variation_end)
   @type_marks()
 }

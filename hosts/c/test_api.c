@@ -1,6 +1,7 @@
 // Checks what a C program sees of a game and of a refusal.
 #undef NDEBUG
 #include <assert.h>
+#include <stdlib.h>
 #include <string.h>
 
 #include "draughts.h"
@@ -52,7 +53,29 @@ static void test_refusals(void) {
   expect_refusal(draughts_read_game((draughts_Bytes){NULL, 0}), draughts_Reason_no_game, 1);
 }
 
+// Each cut gets a buffer of its own, with no zero byte or other slack after it.
+static void test_a_score_that_is_cut_off(void) {
+  const char *score = "[Site \"Thiès\"]\n32-28 {é} (31-27)";
+  for (size_t size = 1; size <= strlen(score); size++) {
+    uint8_t *cut = malloc(size);
+    assert(cut);
+    memcpy(cut, score, size);
+    draughts_GameOrProblem read = draughts_read_game((draughts_Bytes){cut, size});
+    free(cut);
+
+    bool is_whole = strchr("]\n8 })", score[size - 1]) && size >= 15;
+    assert((read.kind == draughts_GameOrProblem_ok) == is_whole);
+    if (is_whole) {
+      draughts_drop_Game(&read.ok);
+    } else {
+      assert(read.failed.line == (size < 15 ? 1 : 2));
+      draughts_drop_Problem(&read.failed);
+    }
+  }
+}
+
 int main(void) {
   test_a_game();
   test_refusals();
+  test_a_score_that_is_cut_off();
 }

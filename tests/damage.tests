@@ -1,0 +1,187 @@
+// Damaged text is either read or refused, and a refusal points to the right line and column.
+
+import random
+import /draughts { read_game, read_next_game, write_game }
+import /src/board { Position }
+import /src/model
+import /src/problem { Problem, Reason }
+import /src/typist { Typist, Word, contents }
+
+// Returns the line and column of an offset, as an editor would show them.
+fn place(text: [u8], offset: Int) -> (Int, Int) {
+  lines = text[..offset].utf8_lossy().replace("\r\n", "\n").replace("\r", "\n").split('\n').list()
+  (lines.size, lines[lines.size - 1].char_count() + 1)
+}
+
+// Reads every game, and returns the refusal if there is one. Each game before it has to read back.
+fn refusal(text: [u8]) -> Problem? {
+  var offset: Size = 0
+  loop {
+    start = offset
+    found = read_next_game(text, edit offset) catch problem {
+      expect offset == start and not problem.message.is_empty()
+      return problem
+    }
+
+    next = try found
+    expect offset > start
+    expect contents(read_game(write_game(next, :when_needed))) == contents(next)
+  }
+}
+
+fn refused_at(text: [u8]) -> (Int, Int)? { refusal(text).map(found => (found.line, found.column)) }
+
+fn typed_collection(seed: u64, count: Int) -> Typist {
+  var typed = Typist { rng: random.new(seed) }
+  _ = typed.type_collection(count)
+  typed
+}
+
+// Returns the numbers between a move's dashes or crosses, or nothing if it has anything else.
+fn squares_in(token: [u8]) -> List<Int> {
+  parts = token.replace(" ", "").replace("×", "x").lower_ascii().replace("-", "x").split('x').list()
+  squares = parts.filter_map(part => part.to_int())
+  if squares.size == parts.size { squares } else { [] }
+}
+
+fn is_move(word: Word) -> Bool {
+  squares = squares_in(word.text)
+  squares.size > 1 and not squares.has(0) and word.text != "1-1"
+}
+
+// Returns where a game that stops after these words is refused, or none if it's a game as it is.
+fn place_of_unfinished(text: [u8], words: [Word]) -> (Int, Int)? {
+  var brackets = List<Size>()
+  for word in words {
+    if word.text == "(" { brackets.push(word.start) }
+    if word.text == ")" { _ = brackets.pop() }
+  }
+
+  if brackets.last() is some(bracket) { return place(text, bracket) }
+  has_begun = words.any(word => word.text.starts_with("[") or is_move(word))
+  if has_begun or words.is_empty() { none } else { place(text, text.size) }
+}
+
+test "a score that's cut off between tokens is refused just if it's unfinished" (seed: u64) {
+  typed = typed_collection(seed, 1)
+  for index, word in typed.words {
+    cut = typed.text.bytes[..word.start]
+    expect refused_at(cut) == place_of_unfinished(cut, typed.words[..index])
+  }
+}
+
+// What's left of a token may be a whole one: a shorter comment, mark or number.
+fn is_shorter_token(part: [u8]) -> Bool {
+  match part[0] {
+    ';' => part.utf8() is not none
+    '0'..='9' => part.ends_with(".")
+    else => part == "?"
+  }
+}
+
+// What's left of a move may be another clear and legal one, as 7-1 is of 7-12, or even a draw.
+fn is_other_move(position: Position, part: [u8]) -> Bool {
+  squares = squares_in(part)
+  fitting = model.outcomes(position).filter(outcome => model.abbreviates(squares, outcome.route))
+  squares == [1, 1] and part.has('-') or Set.of(fitting.map(outcome => outcome.removed)).size == 1
+}
+
+test "a score that's cut off inside a token is refused at that token" (seed: u64) {
+  typed = typed_collection(seed, 1)
+  for index, word in typed.words {
+    step = typed.game.steps.get(typed.words[..index].count(is_move))
+    for size in 1..word.text.size {
+      cut = typed.text.bytes[..word.start + size]
+      part = cut[word.start..]
+      is_move_still = is_move(word) and step is some(next) and is_other_move(next.before, part)
+      expected = if is_move_still or is_shorter_token(part) {
+        place_of_unfinished(cut, typed.words[..=index])
+      } else {
+        // "(!" is a variation that begins with a mark.
+        place(cut, if part == "(!" { word.start + 1 } else { word.start })
+      }
+
+      expect refused_at(cut) == expected
+    }
+  }
+}
+
+test "a cut can leave another legal move" {
+  expect refusal(`[FEN "W:W25,K40,41:BK12,13,20,29,31,35,K37"] 40x` + each("18x4", "1")) is none
+
+  setup = `[FEN "W:WK3,K15:BK4,9,16,21,23,27-29,31-33,K34,35,40,43,45,K49"] `
+  expect refusal(setup + each("3x25x39x48x26x8", "3x25x3")) is none
+}
+
+// Each is refused wherever a token could begin.
+const intruders: List<(List<u8>, Reason)> = [
+  (copy "}".bytes, :syntax),
+  (copy "é".bytes, :syntax),
+  ([0], :syntax),
+  ([0xff], :syntax),
+  (copy "32-51".bytes, :syntax),
+  (['{', 0xe8, '}'], :encoding),
+]
+
+test "a stray token in a collection is refused where it stands" (seed: u64) {
+  typed = typed_collection(seed, 3)
+  for index, word in typed.words {
+    (intruder, reason) = intruders[index % intruders.size]
+    text = concat([typed.text[..word.start], " ", intruder, " ", typed.text[word.start..]])
+    found = refusal(text) else panic("it was accepted")
+    expect found.reason == reason and (found.line, found.column) == place(text, word.start + 1)
+  }
+}
+
+test "an illegal move in a collection is refused where it stands" (seed: u64) {
+  typed = typed_collection(seed, 3)
+  for word in typed.words.filter(is_move) {
+    (before, after) = (typed.text[..word.start], typed.text[word.start + word.text.size..])
+    found = refusal("{before}28-29{after}") else panic("it was accepted")
+    expect found.reason == :illegal_move
+    expect (found.line, found.column) == place(typed.text, word.start)
+  }
+}
+
+fn expect_read_or_refused(text: [u8]) {
+  _ = read_game(text) catch problem { expect problem.line >= 1 and problem.column >= 1 }
+  found = refusal(text) else return
+  expect (found.line, found.column) <= place(text, text.size)
+
+  // What stands before the text moves the refusal along by just that much.
+  column = if found.line == 1 { found.column + 3 } else { found.column }
+  expect refusal(concat(["\n\r\n \u{a0}\t", text]))
+    == Problem { ..found, line: found.line + 2, column }
+}
+
+test "any bytes are read or refused" (bytes: List<u8>) { expect_read_or_refused(bytes) }
+
+type Damage = overwrite(u8) | insert(u8) | delete
+
+test "a collection with damaged bytes is refused no earlier than its damage" (
+  seed: u64,
+  damage: List<(u16, Damage)>,
+) {
+  typed = typed_collection(seed, 2)
+  var text = copy typed.text.bytes, first = text.size
+  for (drawn, kind) in damage {
+    if text.is_empty() { break }
+    at = Int(drawn) % text.size
+    match kind {
+      :overwrite(byte) => text[at] = byte
+      :insert(byte) => text.insert(at, byte)
+      :delete => _ = text.remove(at)
+    }
+
+    first = min(first, at)
+    expect_read_or_refused(text)
+
+    // Damage can spoil the token that it touches, or leave an earlier bracket open.
+    found = refused_at(text) else continue
+    touched = typed.words.last_where(word => word.start < first)?.start else 0
+    expect found >= place(text, touched)
+      or typed.words.any(
+        word => word.text == "(" and word.start < first and found == place(text, word.start)
+      )
+  }
+}
