@@ -1,9 +1,10 @@
 // A game that has been replayed.
 
-import ./board { Position, Squares }
+import ./board { Position, Square, Squares }
 import ./header { Header }
 import ./moves { Move }
 import ./notation { Notation, Refusal }
+import ./rules
 import ./tokens { Outcome, Tag }
 
 // One side's move, with its whole route and the positions on each side of it.
@@ -43,6 +44,12 @@ pub type Game {
   // Every move is legal in the position that the moves before it have reached.
   claim every ply in @plies { moves.legal_moves(ply.before).has(ply.move) }
   claim every ply in @plies { ply.after == moves.play(ply.before, ply.move) }
+  claim every ply in @plies { rules.leads_to(ply.before, ply.move, ply.after) }
+  claim every ply in @plies {
+    every square: Square {
+      board.has(ply.captured, square) == rules.removes(ply.before, ply.move, square)
+    }
+  }
   claim every index, ply in @plies {
     if ply.previous is some(previous) {
       previous < index and ply.before == @plies[previous].after

@@ -1,6 +1,8 @@
 // The rules of international draughts: which moves are legal, and what each does to the board.
 
 import ./board { Direction, Position, Side, Square, Squares }
+import ./diagonals
+import ./rules
 
 // The route that a piece takes. `via` has the squares where it lands between one jump and the next,
 // so it's empty for a plain move and for a capture of one piece.
@@ -27,19 +29,30 @@ pub spec fn is_playable(position: Position, move: Move) -> Bool {
 // Returns the pieces that a legal move removes.
 pub fn captured(position: Position, move: Move) -> Squares {
   claim (result & ~position.pieces(position.turn.opponent())) == 0
+  claim every square: Square {
+    board.has(result, square) == rules.removes(position, move, square)
+  }
 
   var passed: Squares = 0, at = move.from
-  for stop in move.via {
+  for _done, stop in move.via {
+    invariant at == rules.end_of(move.from, move.via[.._done])
+    invariant every square: Square {
+      board.has(passed, square) == rules.passes_over(move.from, move.via[.._done], square)
+    }
+
+    proof diagonals.between_is_right(at, stop)
     passed |= board.between(at, stop)
     at = stop
   }
 
+  proof diagonals.between_is_right(at, move.to)
   (passed | board.between(at, move.to)) & position.pieces(position.turn.opponent())
 }
 
 // Returns the position after a legal move.
 pub fn play(position: Position, move: Move) -> Position {
   proved require is_playable(position, move)
+  claim rules.leads_to(position, move, result)
   claim result.turn != position.turn
 
   // The piece arrives, its victims leave, and no other piece is touched.
