@@ -24,6 +24,10 @@ pub type Members { pub readonly left: Squares }
 
 pub Members is Iterator {
   fn next(edit self) -> Square? {
+    claim every square: Square {
+      has(old @left, square) == (has(@left, square) or result == square)
+    }
+
     if @left == 0 { return none }
     square = Square.of(@left.trailing_zeros()) else panic("a set holds only the board's squares")
     @left &= @left - 1

@@ -1,7 +1,7 @@
 // The rules of international draughts: which moves are legal, and what each does to the board.
 
 import ./board { Direction, Position, Side, Square, Squares }
-import ./diagonals
+import ./diagonals { heading, steps }
 import ./rules
 
 // The route that a piece takes. `via` has the squares where it lands between one jump and the next,
@@ -82,25 +82,87 @@ pub fn play(position: Position, move: Move) -> Position {
 
 fn plain_moves(position: Position) -> List<Move> {
   claim every move in result { is_playable(position, move) and move.via.is_empty() }
+  claim every move in result { rules.is_step(position, move) }
+  claim every move: Move {
+    if rules.is_step(position, move) { result.has(move) }
+  }
 
-  occupied = position.white | position.black
   var found = List<Move>()
   for from in board.members(position.pieces(position.turn)) {
     invariant (_rest.left & ~position.pieces(position.turn)) == 0
+    invariant every move in found { rules.is_step(position, move) }
+    invariant every move: Move {
+      if rules.is_step(position, move) and not board.has(_rest.left, move.from) { found.has(move) }
+    }
 
-    is_king = board.has(position.kings, from)
-    for direction in Direction.all {
-      if not is_king and not is_forward(direction, position.turn) { continue }
-      var at = from
-      while board.neighbor(at, direction) is some(to) and not board.has(occupied, to) {
-        found.push(Move { from, to })
-        if not is_king { break }
-        at = to
+    spec earlier = found
+    for _done, direction in Direction.all {
+      invariant every move in found { rules.is_step(position, move) }
+      invariant every move in earlier { found.has(move) }
+      invariant every move: Move {
+        if rules.is_step(position, move)
+            and move.from == from
+            and Int(heading(from, move.to)) < _done {
+          found.has(move)
+        }
       }
+
+      add_steps(position, from, direction, edit found)
     }
   }
 
   found
+}
+
+// Adds one piece's plain moves in one direction.
+fn add_steps(position: Position, from: Square, direction: Direction, edit found: List<Move>) {
+  proved require rules.has_piece(position, position.turn, from)
+  claim every move in found { (old found).has(move) or rules.is_step(position, move) }
+  claim every move in old found { found.has(move) }
+  claim every move: Move {
+    if rules.is_step(position, move) and move.from == from and heading(from, move.to) == direction {
+      found.has(move)
+    }
+  }
+
+  is_king = board.has(position.kings, from)
+  proof diagonals.neighbor_is_next(from, direction, from)
+  prove every move: Move {
+    if rules.is_step(position, move) and move.from == from and heading(from, move.to) == direction {
+      steps(from, direction, move.to) > 0
+    }
+  }
+
+  if not is_king and not is_forward(direction, position.turn) { return }
+
+  occupied = position.white | position.black
+  var at = from
+  while board.neighbor(at, direction) is some(to) and not board.has(occupied, to) {
+    invariant steps(from, direction, at) >= 0 and (is_king or at == from)
+    invariant every square: Square {
+      if 0 < steps(from, direction, square) <= steps(from, direction, at) {
+        position.piece_on(square) == :empty
+      }
+    }
+
+    invariant every move in found { (old found).has(move) or rules.is_step(position, move) }
+    invariant every move in old found { found.has(move) }
+    invariant every move: Move {
+      if move.from == from
+          and move.via.is_empty()
+          and 0 < steps(from, direction, move.to) <= steps(from, direction, at) {
+        found.has(move)
+      }
+    }
+
+    proof diagonals.neighbor_is_next(from, direction, at)
+    prove rules.is_step(position, Move { from, to })
+    found.push(Move { from, to })
+    if not is_king { return }
+    at = to
+  }
+
+  proof diagonals.neighbor_is_next(from, direction, at)
 }
 
 fn is_forward(direction: Direction, side: Side) -> Bool { (direction.rows < 0) == (side == :white) }

@@ -43,6 +43,23 @@ pub spec fn has_opponent(position: Position, square: Square) -> Bool {
   position.piece_on(square) != :empty and not has_piece(position, position.turn, square)
 }
 
+pub spec fn has_king(position: Position, square: Square) -> Bool {
+  position.piece_on(square) is :white_king | :black_king
+}
+
+// A man steps one square forward, and a king flies any distance over empty squares.
+pub spec fn is_step(position: Position, move: Move) -> Bool {
+  forward = if position.turn == :white { -1 } else { 1 }
+  has_piece(position, position.turn, move.from)
+    and move.via.is_empty()
+    and share_diagonal(move.from, move.to)
+    and (has_king(position, move.from) or row(move.to) == row(move.from) + forward)
+    and position.piece_on(move.to) == :empty
+    and every square: Square {
+      if lies_between(move.from, square, move.to) { position.piece_on(square) == :empty }
+    }
+}
+
 // Where a piece stands once it has gone from `from` through each of `stops`.
 pub spec fn end_of(from: Square, stops: [Square]) -> Square { stops.last() else from }
 
