@@ -1,5 +1,7 @@
 // The rules of international draughts: which moves are legal, and what each does to the board.
 
+part search_proof
+
 import ./board { Direction, Position, Side, Square, Squares }
 import ./diagonals { heading, steps }
 import ./rules
@@ -11,6 +13,11 @@ pub data Move { from: Square, via: List<Square> = [], to: Square }
 // Returns every legal route. Several may have the same endpoints and remove the same pieces, and of
 // those, one that lands just behind a piece comes before one that flies farther along the line.
 pub fn legal_moves(position: Position) -> List<Move> {
+  claim every move in result { rules.is_legal(position, move) }
+  claim every move: Move {
+    if rules.is_legal(position, move) { result.has(move) }
+  }
+
   claim every move in result { is_playable(position, move) }
   claim every a in result {
     every b in result { a.via.size == b.via.size }
@@ -168,18 +175,44 @@ fn add_steps(position: Position, from: Square, direction: Direction, edit found:
 fn is_forward(direction: Direction, side: Side) -> Bool { (direction.rows < 0) == (side == :white) }
 
 fn longest_captures(position: Position) -> List<Move> {
-  claim every move in result { is_playable(position, move) }
+  claim every move in result {
+    is_playable(position, move) and rules.is_capture(position, move)
+  }
+
   claim every a in result {
     every b in result { a.via.size == b.via.size }
+  }
+
+  claim every move: Move {
+    if rules.is_capture(position, move) {
+      result.has(move) or (result.size > 0 and move.via.size < result[0].via.size)
+    }
+  }
+
+  prove every move: Move {
+    if rules.is_capture(position, move) { rules.has_piece(position, position.turn, move.from) }
+  } by {
+    chain_begins(position, move.from, move.via + [move.to], 0)
   }
 
   targets = position.pieces(position.turn.opponent())
   var longest = Longest {}, via = List<Square>()
   for from in board.members(position.pieces(position.turn)) {
     invariant (_rest.left & ~position.pieces(position.turn)) == 0
+    invariant via.is_empty()
+    invariant every move in longest.moves {
+      is_playable(position, move) and rules.is_capture(position, move)
+    }
+
+    invariant every move: Move {
+      if rules.is_capture(position, move) and not board.has(_rest.left, move.from) {
+        longest.covers(move)
+      }
+    }
 
     obstacles = (position.white | position.black) & ~board.only(from)
-    jumper = Jumper { from, is_king: board.has(position.kings, from), obstacles }
+    is_king = board.has(position.kings, from)
+    jumper = Jumper { from, is_king, obstacles, position: proof_only(position) }
     jumper.search(from, targets, edit via, edit longest)
   }
 
@@ -189,8 +222,22 @@ fn longest_captures(position: Position) -> List<Move> {
 // The longest captures that have been found so far. A king counts as one piece, as a man does.
 type Longest { jumps: Size = 0, moves: List<Move> = [] }
   claim every move in @moves { move.via.size + 1 == @jumps }
+  claim @moves.is_empty() == (@jumps == 0)
+
+// The move is listed, or a longer one is.
+spec fn Longest.covers(self, move: Move) -> Bool { @moves.has(move) or move.via.size + 1 < @jumps }
 
 fn Longest.offer(edit self, from: Square, via: [Square], to: Square) {
+  claim every move in @moves {
+    (old @moves).has(move) or (move.from == from and move.via == via and move.to == to)
+  }
+
+  claim every move: Move {
+    if (old self).covers(move) or (move.from == from and move.via == via and move.to == to) {
+      @covers(move)
+    }
+  }
+
   jumps = via.size + 1
   if jumps < @jumps { return }
   if jumps > @jumps { self = Longest { jumps } }
@@ -199,7 +246,12 @@ fn Longest.offer(edit self, from: Square, via: [Square], to: Square) {
 
 // A piece in the middle of a capture. It has left `from`, so it may cross that square or end there.
 // The pieces that it jumps stay on the board until it has finished, so they remain obstacles.
-type Jumper { from: Square, is_king: Bool, obstacles: Squares }
+type Jumper { from: Square, is_king: Bool, obstacles: Squares, position: ProofOnly<Position> }
+  claim rules.has_piece(@position, @position.turn, @from)
+  claim @is_king == rules.has_king(@position, @from)
+  claim every square: Square {
+    board.has(@obstacles, square) != rules.is_free(@position, @from, square)
+  }
 
 // Offers each way to go on from `at`. `targets` has the opponent's pieces that haven't been jumped
 // yet.
@@ -211,31 +263,145 @@ fn Jumper.search(
   edit via: List<Square>,
   edit longest: Longest,
 ) {
-  decreases targets
-  claim every move in longest.moves {
-    (old longest.moves).has(move) or (move.from == @from and not board.has(@obstacles, move.to))
+  decreases (targets, 1)
+  proved require @has_reached(via, at, targets)
+  claim via == old via and @adds_captures(old longest, longest)
+  claim every move: Move {
+    if @goes_on(old via, move) { longest.covers(move) }
   }
 
-  for direction in Direction.all {
-    victim = @square_to_jump(at, direction) else continue
-    if not board.has(targets, victim) { continue }
+  for _done, direction in Direction.all {
+    invariant via == old via and @adds_captures(old longest, longest)
+    invariant every move: Move {
+      if @goes_on(old via, move) and Int(heading(at, landing(move, old via))) < _done {
+        longest.covers(move)
+      }
+    }
 
-    var behind = victim
-    while board.neighbor(behind, direction) is some(to) and not board.has(@obstacles, to) {
-      longest.offer(@from, via, to)
-      via.push(to)
-      @search(to, targets & ~board.only(victim), edit via, edit longest)
-      _ = via.pop()
-      if not @is_king { break }
-      behind = to
+    @search_toward(direction, at, targets, edit via, edit longest)
+  }
+}
+
+fn Jumper.search_toward(
+  self,
+  direction: Direction,
+  at: Square,
+  targets: Squares,
+  edit via: List<Square>,
+  edit longest: Longest,
+) {
+  decreases (targets, 0)
+  proved require @has_reached(via, at, targets)
+  claim via == old via and @adds_captures(old longest, longest)
+  claim every move: Move {
+    if @goes_on(old via, move) and heading(at, landing(move, old via)) == direction {
+      longest.covers(move)
     }
   }
+
+  spec path = via
+  prove every move: Move {
+    if @goes_on(path, move) {
+      any victim: Square {
+        board.has(targets, victim) and @can_jump(at, victim, landing(move, path))
+      }
+    }
+  } by {
+    next_jump_is_allowed(self, path, at, targets, move)
+  }
+
+  victim = @square_to_jump(at, direction) else return
+  if not board.has(targets, victim) { return }
+  prove rules.has_opponent(@position, victim) by { unfold @has_reached(path, at, targets) }
+
+  prove every move: Move {
+    if @goes_on(path, move) and heading(at, landing(move, path)) == direction {
+      @can_jump(at, victim, landing(move, path))
+    }
+  }
+
+  prove every to: Square {
+    if @can_jump(at, victim, to) {
+      @is_clear(at, direction, victim, to)
+        and steps(at, direction, to) > steps(at, direction, victim)
+        and (@is_king or steps(at, direction, to) == 2)
+    }
+  } by {
+    jump_is_clear(self, at, direction, victim, to)
+  }
+
+  var behind = victim
+  while board.neighbor(behind, direction) is some(to) and not board.has(@obstacles, to) {
+    invariant via == path and @adds_captures(old longest, longest)
+    invariant @is_clear(at, direction, victim, behind)
+      and steps(at, direction, behind) >= steps(at, direction, victim)
+      and (@is_king or behind == victim)
+    invariant every move: Move {
+      if @goes_on(path, move)
+          and steps(at, direction, victim)
+            < steps(at, direction, landing(move, path))
+            <= steps(at, direction, behind) {
+        longest.covers(move)
+      }
+    }
+
+    proof diagonals.neighbor_is_next(at, direction, behind)
+    prove @is_clear(at, direction, victim, to)
+    proof jump_is_clear(self, at, direction, victim, to)
+    proof jump_extends_chain(self, path, at, targets, victim, to)
+    spec earlier = longest
+    longest.offer(@from, via, to)
+    prove @adds_captures(old longest, longest)
+    via.push(to)
+    @search(to, targets & ~board.only(victim), edit via, edit longest)
+    _ = via.pop()
+    prove every move: Move {
+      if @goes_on(path, move) and landing(move, path) == to { longest.covers(move) }
+    } by {
+      ends_or_goes_on(self, path, move)
+    }
+
+    if not @is_king { return }
+    behind = to
+  }
+
+  proof diagonals.neighbor_is_next(at, direction, behind)
 }
 
 // A man can only jump its neighbor, and a king flies up to the first obstacle.
 fn Jumper.square_to_jump(self, at: Square, direction: Direction) -> Square? {
+  claim if result is some(found) {
+    steps(at, direction, found) > 0
+      and (@is_king or steps(at, direction, found) == 1)
+      and @is_clear(at, direction, found, found)
+  }
+
+  claim every victim: Square {
+    every to: Square {
+      if @can_jump(at, victim, to) and heading(at, to) == direction { result == victim }
+    }
+  }
+
+  prove every victim: Square {
+    every to: Square {
+      if @can_jump(at, victim, to) and heading(at, to) == direction {
+        steps(at, direction, victim) > 0
+          and (@is_king or steps(at, direction, victim) == 1)
+          and board.has(@obstacles, victim)
+          and @is_clear(at, direction, victim, victim)
+      }
+    }
+  } by {
+    jump_is_clear(self, at, direction, victim, to)
+  }
+
+  proof diagonals.neighbor_is_next(at, direction, at)
   var square = try board.neighbor(at, direction)
   while @is_king and not board.has(@obstacles, square) {
+    invariant steps(at, direction, square) > 0 and (@is_king or steps(at, direction, square) == 1)
+    invariant @is_clear(at, direction, square, square)
+
+    proof diagonals.neighbor_is_next(at, direction, square)
     square = try board.neighbor(square, direction)
   }
 

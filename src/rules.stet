@@ -69,6 +69,61 @@ pub spec fn passes_over(from: Square, stops: [Square], square: Square) -> Bool {
   passes_over(from, earlier, square) or lies_between(end_of(from, earlier), square, last)
 }
 
+// The piece that moves has left `from`. Those that it jumps stay in its way until it has finished.
+pub spec fn is_free(position: Position, from: Square, square: Square) -> Bool {
+  square == from or position.piece_on(square) == :empty
+}
+
+// The piece from `from`, now on `at`, jumps one of its opponent's, forward or backward. A man jumps
+// its neighbor and lands just behind, while a king may fly over free squares on both sides.
+pub spec fn is_jump(
+  position: Position,
+  from: Square,
+  at: Square,
+  victim: Square,
+  to: Square,
+) -> Bool {
+  opaque
+  lies_between(at, victim, to)
+    and has_opponent(position, victim)
+    and (has_king(position, from) or rows_apart(at, to) == 2)
+    and is_free(position, from, to)
+    and every square: Square {
+      if lies_between(at, square, to) and square != victim { is_free(position, from, square) }
+    }
+}
+
+// After its earlier stops, the piece can reach `to` by jumping a piece that it hasn't jumped yet.
+pub spec fn can_jump_to(position: Position, from: Square, earlier: [Square], to: Square) -> Bool {
+  any victim: Square {
+    is_jump(position, from, end_of(from, earlier), victim, to)
+      and not passes_over(from, earlier, victim)
+  }
+}
+
+pub spec fn is_chain(position: Position, from: Square, stops: [Square]) -> Bool {
+  last = stops.last() else return has_piece(position, position.turn, from)
+  earlier = stops[..stops.size - 1]
+  is_chain(position, from, earlier) and can_jump_to(position, from, earlier, last)
+}
+
+pub spec fn is_capture(position: Position, move: Move) -> Bool {
+  opaque
+  is_chain(position, move.from, move.via + [move.to])
+}
+
+// A capture is compulsory, and has to jump as many pieces as any can, whether they're kings or men.
+pub spec fn is_legal(position: Position, move: Move) -> Bool {
+  opaque
+  if is_capture(position, move) {
+    every other: Move {
+      if is_capture(position, other) { other.via.size <= move.via.size }
+    }
+  } else {
+    is_step(position, move) and every other: Move { not is_capture(position, other) }
+  }
+}
+
 // A move removes each of the opponent's pieces that it passes over.
 pub spec fn removes(position: Position, move: Move, square: Square) -> Bool {
   has_opponent(position, square) and passes_over(move.from, move.via + [move.to], square)
