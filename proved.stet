@@ -3,10 +3,11 @@
 import ./src/board { Position }
 import ./src/moves { Move }
 import ./src/notation { Notation }
+import ./src/rules
 
 // A legal move that's written either way is read again, and leads to the same position.
 pub fn move_reads_back(position: Position, move: Move, is_in_full: Bool) -> Bool {
-  proved require moves.legal_moves(position).has(move)
+  proved require rules.is_legal(position, move)
   claim succeeds and result
 
   written = if is_in_full {
@@ -20,8 +21,8 @@ pub fn move_reads_back(position: Position, move: Move, is_in_full: Bool) -> Bool
 
 // Two legal moves that remove different pieces are never written alike.
 pub proof fn captures_are_told_apart(position: Position, a: Move, b: Move) {
-  require moves.legal_moves(position).has(a), moves.legal_moves(position).has(b)
-  require moves.captured(position, a) != moves.captured(position, b)
+  require rules.is_legal(position, a), rules.is_legal(position, b)
+  require not notation.remove_the_same(position, a, b)
 
   claim notation.notate(position, a) != notation.notate(position, b)
 }

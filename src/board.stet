@@ -39,6 +39,11 @@ const whole_board: Squares = (1 << 51) - 2
 const top_row: Squares = 0b11111 << 1
 const bottom_row: Squares = 0b11111 << 46
 
+pub proof fn same_members(a: Squares, b: Squares) {
+  require ((a | b) & ~whole_board) == 0
+  claim (a == b) == every square in 1..=50 { has(a, square) == has(b, square) } by bits
+}
+
 pub type Side = white | black
 
 pub fn Side.opponent(self) -> Side {

@@ -43,8 +43,6 @@ pub type Game {
 }
   // Every move is legal in the position that the moves before it have reached.
   claim every ply in @plies { rules.is_legal(ply.before, ply.move) }
-  claim every ply in @plies { moves.legal_moves(ply.before).has(ply.move) }
-  claim every ply in @plies { ply.after == moves.play(ply.before, ply.move) }
   claim every ply in @plies { rules.leads_to(ply.before, ply.move, ply.after) }
   claim every ply in @plies {
     every square: Square {

@@ -40,6 +40,10 @@ pub fn captured(position: Position, move: Move) -> Squares {
     board.has(result, square) == rules.removes(position, move, square)
   }
 
+  claim if rules.is_legal(position, move) { (result != 0) == rules.is_capture(position, move) } by {
+    only_captures_remove(position, move)
+  }
+
   var passed: Squares = 0, at = move.from
   for _done, stop in move.via {
     invariant at == rules.end_of(move.from, move.via[.._done])
@@ -53,12 +57,16 @@ pub fn captured(position: Position, move: Move) -> Squares {
   }
 
   proof diagonals.between_is_right(at, move.to)
+  proof board.same_members(
+    (passed | board.between(at, move.to)) & position.pieces(position.turn.opponent()),
+    0,
+  )
   (passed | board.between(at, move.to)) & position.pieces(position.turn.opponent())
 }
 
 // Returns the position after a legal move.
 pub fn play(position: Position, move: Move) -> Position {
-  proved require is_playable(position, move)
+  proved require rules.is_legal(position, move)
   claim rules.leads_to(position, move, result)
   claim result.turn != position.turn
 
@@ -71,6 +79,8 @@ pub fn play(position: Position, move: Move) -> Position {
       result.piece_on(square) == if is_vacated { :empty } else { position.piece_on(square) }
     }
   }
+
+  proof legal_is_playable(position, move)
 
   side = position.turn
   (from, to) = (board.only(move.from), board.only(move.to))

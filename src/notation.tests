@@ -80,3 +80,31 @@ test "a route is written just when the model needs it, and reads back" {
 
   expect spelled_out > 100
 }
+
+test "any stops, in any order, are judged as the model judges them" {
+  var rng = random.new(5), counts = Map<Text, Int>()
+  for _ in 0..2000 {
+    start = samples.hunting_ground(edit rng)
+    outcomes = model.outcomes(start)
+    chosen = rng.choice(outcomes) else continue
+    if chosen.removed.size < 3 { continue }
+
+    last = chosen.route.size - 1
+    stops = rng.sample(chosen.route[1..last], rng.below(3))
+    squares = [chosen.route[0]] + stops + [chosen.route[last]]
+    written = typed(squares.map(square => "{square}").join("x"))
+    fitting = outcomes.filter(outcome => model.abbreviates(squares, outcome.route))
+    if fitting.is_empty() {
+      expect resolve(start, written) fails :illegal
+      counts.increment("illegal")
+    } else if fitting.any(outcome => outcome.removed != fitting[0].removed) {
+      expect resolve(start, written) fails :ambiguous
+      counts.increment("ambiguous")
+    } else {
+      expect moves.play(start, resolve(start, written)) == fitting[0].after
+      counts.increment("clear")
+    }
+  }
+
+  expect counts.size == 3 and counts.all((_, count) => count >= 5)
+}

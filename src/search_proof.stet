@@ -127,3 +127,23 @@ proof fn jump_extends_chain(
       == (rules.passes_over(jumper.from, via, square) or rules.lies_between(at, square, to))
   }
 }
+
+proof fn only_captures_remove(position: Position, move: Move) {
+  require rules.is_legal(position, move)
+  claim rules.is_capture(position, move)
+    == any square: Square { rules.removes(position, move, square) }
+
+  if rules.is_capture(position, move) {
+    prove rules.can_jump_to(position, move.from, move.via, move.to)
+  }
+}
+
+proof fn legal_is_playable(position: Position, move: Move) {
+  require rules.is_legal(position, move)
+  claim is_playable(position, move)
+
+  chain_begins(position, move.from, move.via + [move.to], 0)
+  if rules.is_capture(position, move) {
+    prove rules.can_jump_to(position, move.from, move.via, move.to)
+  }
+}
