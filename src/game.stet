@@ -2,6 +2,7 @@
 
 import ./board { Position, Square, Squares }
 import ./header { Header }
+import ./lines { Nesting }
 import ./moves { Move }
 import ./notation { Notation, Refusal }
 import ./rules
@@ -56,7 +57,34 @@ pub type Game {
       ply.before == (@header.setup else board.opening)
     }
   }
+  // The items list each ply once, and their brackets say which move it answers.
+  claim @plies.size == lines.nesting_after(@items).ply_count
+  claim every at, item in @items { lines.may_come_next(lines.nesting_after(@items[..at]), item) }
+  claim every at, item in @items {
+    if item is :ply(index) {
+      nesting = lines.nesting_after(@items[..at])
+      index < @plies.size
+        and @plies[index].previous == nesting.line.latest
+        and @plies[index].depth == nesting.outer.size
+    }
+  }
+  claim every line in lines.nesting_after(@items).outer {
+    line.has_moved and is_among(line, @plies)
+  }
+  claim is_among(lines.nesting_after(@items).line, @plies)
   claim every index, ply in @plies { ply.number <= @first_number + index }
+
+// The plies agree with what the line says of its latest move.
+spec fn is_among(line: lines.Line, plies: [Ply]) -> Bool {
+  if line.latest is some(index) {
+    index < plies.size and (not line.has_moved or plies[index].previous == line.answered)
+  } else {
+    not line.has_moved
+  }
+}
+
+// Where the score stands after its last item.
+pub spec fn Game.nesting(self) -> Nesting { lines.nesting_after(@items) }
 
 pub fn Game.new(take header: Header) -> Game { Game { header } }
 
@@ -99,6 +127,8 @@ pub fn Game.number_from(edit self, first: u32) {
 
 // Adds a move that answers `previous`, and returns its index.
 pub fn Game.play(edit self, previous: Size?, depth: Size, written: Notation) -> Size fails Refusal {
+  proved require previous == @nesting().line.latest and depth == @nesting().outer.size
+
   before = @position_after(previous)
   move = notation.resolve(before, written)
   captured = moves.captured(before, move)
@@ -111,12 +141,24 @@ pub fn Game.play(edit self, previous: Size?, depth: Size, written: Notation) -> 
   index
 }
 
-pub fn Game.add_mark(edit self, take mark: Text) { @items.push(:mark(mark)) }
+pub fn Game.add_mark(edit self, take mark: Text) {
+  proved require @nesting().line.has_moved
+
+  @items.push(:mark(mark))
+}
 
 pub fn Game.add_comment(edit self, take comment: Text) { @items.push(:comment(comment)) }
 
-pub fn Game.start_variation(edit self) { @items.push(:variation_start) }
+pub fn Game.start_variation(edit self) {
+  proved require @nesting().line.has_moved
 
-pub fn Game.end_variation(edit self) { @items.push(:variation_end) }
+  @items.push(:variation_start)
+}
+
+pub fn Game.end_variation(edit self) {
+  proved require @nesting().line.has_moved and not @nesting().outer.is_empty()
+
+  @items.push(:variation_end)
+}
 
 pub fn Game.settle(edit self, outcome: Outcome) { @header.settle(outcome) }

@@ -8,6 +8,8 @@ import ./problem { Problem }
 import ./tokens { Outcome, Scanner }
 
 pub fn read_game(text: [u8]) -> Game fails Problem {
+  claim if succeeds { result.nesting().outer.is_empty() }
+
   var scanner = Scanner.new(text, 0)
   replayed = read_one(edit scanner)
   if scanner.next_token() is not :end { fail scanner.problem(:syntax, "a second game begins here") }
@@ -16,6 +18,7 @@ pub fn read_game(text: [u8]) -> Game fails Problem {
 
 pub fn read_next_game(text: [u8], edit offset: Size) -> Game? fails Problem {
   require offset <= text.size
+  claim if succeeds and result is some(replayed) { replayed.nesting().outer.is_empty() }
 
   var scanner = Scanner.new(text, offset)
   if scanner.peek_byte() is none { return none }
@@ -25,6 +28,8 @@ pub fn read_next_game(text: [u8], edit offset: Size) -> Game? fails Problem {
 }
 
 fn read_one(edit scanner: Scanner) -> Game {
+  claim if succeeds { result.nesting().outer.is_empty() }
+
   var replay = read_header(edit scanner)
   replay.read_moves(edit scanner)
   var replayed = replay.finish(scanner)
@@ -54,6 +59,8 @@ fn read_header(edit scanner: Scanner) -> Replay {
 // Reads the comments after the result, such as how the game was lost. Those that begin on a later
 // line introduce the next game, if there is one.
 fn read_afterword(edit scanner: Scanner, edit replayed: Game) {
+  claim replayed.nesting() == (old replayed).nesting()
+
   var ahead = scanner, later = List<Text>()
   while ahead.peek_byte() != '[' {
     match ahead.next_token() {
@@ -87,6 +94,10 @@ type Replay {
   // The variations that are open, with the innermost last.
   branches: List<Branch> = [],
 }
+  // It stands where the brackets that it has read say that it does.
+  claim @latest == @game.nesting().line.latest and @has_moved == @game.nesting().line.has_moved
+  claim @branches.size == @game.nesting().outer.size
+  claim every depth, branch in @branches { @game.nesting().outer[depth].latest == branch.replaced }
 
 // The ply that a variation replaces, and the scanner as it stood at the opening bracket.
 type Branch { replaced: Size, bracket: Scanner }
@@ -152,8 +163,11 @@ fn Replay.open_variation(edit self, scanner: Scanner) {
 }
 
 fn Replay.close_variation(edit self, scanner: Scanner) {
+  if not @has_moved and not @branches.is_empty() {
+    fail scanner.problem(:syntax, "a variation needs a move")
+  }
+
   branch = @branches.pop() else fail scanner.problem(:syntax, "no variation is open")
-  if not @has_moved { fail scanner.problem(:syntax, "a variation needs a move") }
   @latest = branch.replaced
   @game.end_variation()
 }
@@ -163,6 +177,8 @@ fn Replay.settle(edit self, outcome: Outcome, scanner: Scanner) {
 }
 
 fn Replay.finish(take self, scanner: Scanner) -> Game {
+  claim if succeeds { result.nesting().outer.is_empty() }
+
   if @branches.last() is some(branch) {
     fail branch.bracket.problem(:syntax, "this variation isn't closed before the game ends")
   }
