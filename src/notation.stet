@@ -3,6 +3,7 @@
 import ./board { Position, Square }
 import ./moves { Move, captured, legal_moves }
 import ./rules { is_legal }
+import ./score
 
 // A move as it's written. `via` has the stops that the writer gave, which may be all, some or none
 // of them.
@@ -10,9 +11,16 @@ pub data Notation { from: Square, via: List<Square> = [], to: Square, is_capture
 
 pub Notation is Shown {
   fn text(self) -> Text {
+    claim result == score.of_squares(@from, @via + [@to], @is_capture)
+
     separator = if @is_capture { "x" } else { "-" }
     var text = "{@from}"
-    for stop in @via { text.add("{separator}{stop}") }
+    for _done, stop in @via {
+      invariant text == score.of_squares(@from, @via[.._done], @is_capture)
+
+      text.add("{separator}{stop}")
+    }
+
     text.add("{separator}{@to}")
     text
   }
