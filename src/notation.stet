@@ -41,6 +41,9 @@ pub spec fn is_reading(position: Position, written: Notation, move: Move) -> Boo
 
 // Leaving out some of a route's stops, or none or all of them, gives `stops`.
 pub spec fn abbreviates(stops: [Square], route: [Square]) -> Bool {
+  claim if stops.is_empty() { result }
+  claim if stops.size >= route.size { result == (stops == route) }
+
   last = route.last() else return stops.is_empty()
   earlier = route[..route.size - 1]
   abbreviates(stops, earlier)

@@ -1,10 +1,16 @@
 // Reads a score, and replays each move as it's met.
 
+part read_back
+
+import ./board { Position, Square }
 import ./explain
 import ./game { Game }
 import ./header { Header }
+import ./lines
+import ./moves { Move }
 import ./notation { Notation }
 import ./problem { Problem }
+import ./rules
 import ./tokens { Outcome, Scanner }
 
 pub fn read_game(text: [u8]) -> Game fails Problem {
