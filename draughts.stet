@@ -12,18 +12,37 @@ import ./src/reader
 import ./src/writer { Routes }
 
 // Reads a text that holds one game. Free the game, or else the problem, when you're done with it.
-export fn read_game(text: [u8]) -> Game fails Problem { reader.read_game(text) }
+export fn read_game(text: [u8]) -> Game fails Problem {
+  claim never panics except ["deep recursion"]
+  claim terminates
+
+  reader.read_game(text)
+}
 
 // Reads the game at `offset` in a collection, and moves `offset` past it. Begin with 0. It returns
 // none when there are no more games, and a failure leaves `offset` as it was.
 export fn read_next_game(text: [u8], edit offset: Size) -> Game? fails Problem {
   require offset <= text.size
+  claim never panics except ["deep recursion"]
+  claim terminates
+
+  // So a loop over a collection comes to an end.
+  claim if succeeds and result is not none {
+    old offset < offset <= text.size
+  } else {
+    offset == old offset
+  }
 
   reader.read_next_game(text, edit offset)
 }
 
 // Returns the game's score, which ends with its result and a newline. Free it when you're done.
-export fn write_game(game: Game, routes: Routes) -> Text { writer.write_game(game, routes) }
+export fn write_game(game: Game, routes: Routes) -> Text {
+  claim never panics except ["deep recursion"]
+  claim terminates
+
+  writer.write_game(game, routes)
+}
 
 // Returns the position as the value of a FEN tag, such as "W:W32,K47:B19,23".
 export fn to_fen(position: Position) -> Text { fen.to_fen(position) }

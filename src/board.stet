@@ -28,6 +28,8 @@ pub Members is Iterator {
       has(old @left, square) == (has(@left, square) or result == square)
     }
 
+    claim if result is not none { @left < old @left }
+
     if @left == 0 { return none }
     square = Square.of(@left.trailing_zeros()) else panic("a set holds only the board's squares")
     @left &= @left - 1

@@ -106,21 +106,32 @@ export fn Game.all_plies(self) -> [Ply] { @plies }
 // Returns the parts of the score, in order.
 export fn Game.all_items(self) -> [Item] { @items }
 
+// Returns whether it has no tag and no move.
+pub fn Game.is_blank(self) -> Bool { @plies.is_empty() and @header.is_empty() }
+
 pub fn Game.ply(self, index: Size) -> read Ply {
+  proved require index < @plies.size
+
   @plies.get(index) else panic("a ply's index comes from `play`")
 }
 
 pub fn Game.position_after(self, previous: Size?) -> Position {
+  proved require if previous is some(index) { index < @plies.size }
+
   if previous is some(index) { @ply(index).after } else { @starting_position() }
 }
 
 pub fn Game.number_after(self, previous: Size?) -> Size {
+  proved require if previous is some(index) { index < @plies.size }
+
   ply = @ply(previous else return @first_number)
   if ply.before.turn == :black { ply.number + 1 } else { ply.number }
 }
 
 // The first number is a u32 so that counting on from it can't overflow.
 pub fn Game.number_from(edit self, first: u32) {
+  proved require @plies.is_empty()
+
   if not @plies.is_empty() { panic("the first number comes before the first move") }
   @first_number = first
 }

@@ -15,6 +15,8 @@ pub type Header {
 
 pub fn Header.new() -> Header { Header {} }
 
+pub fn Header.is_empty(self) -> Bool { @values.is_empty() }
+
 pub fn Header.value(self, name: Str) -> Str? { @values.get(name) }
 
 pub fn Header.tags(self) -> List<Tag> { @values.map((name, value) => Tag { name, value }) }

@@ -106,6 +106,9 @@ fn plain_moves(position: Position) -> List<Move> {
 
   var found = List<Move>()
   for from in board.members(position.pieces(position.turn)) {
+    spec left = _rest.left
+
+    decreases left
     invariant (_rest.left & ~position.pieces(position.turn)) == 0
     invariant every move in found { rules.is_step(position, move) }
     invariant every move: Move {
@@ -155,6 +158,7 @@ fn add_steps(position: Position, from: Square, direction: Direction, edit found:
   occupied = position.white | position.black
   var at = from
   while board.neighbor(at, direction) is some(to) and not board.has(occupied, to) {
+    decreases 9 - steps(from, direction, at)
     invariant steps(from, direction, at) >= 0 and (is_king or at == from)
     invariant every square: Square {
       if 0 < steps(from, direction, square) <= steps(from, direction, at) {
@@ -208,6 +212,9 @@ fn longest_captures(position: Position) -> List<Move> {
   targets = position.pieces(position.turn.opponent())
   var longest = Longest {}, via = List<Square>()
   for from in board.members(position.pieces(position.turn)) {
+    spec left = _rest.left
+
+    decreases left
     invariant (_rest.left & ~position.pieces(position.turn)) == 0
     invariant via.is_empty()
     invariant every move in longest.moves {
@@ -342,6 +349,7 @@ fn Jumper.search_toward(
 
   var behind = victim
   while board.neighbor(behind, direction) is some(to) and not board.has(@obstacles, to) {
+    decreases 9 - steps(at, direction, behind)
     invariant via == path and @adds_captures(old longest, longest)
     invariant @is_clear(at, direction, victim, behind)
       and steps(at, direction, behind) >= steps(at, direction, victim)
@@ -408,6 +416,7 @@ fn Jumper.square_to_jump(self, at: Square, direction: Direction) -> Square? {
   proof diagonals.neighbor_is_next(at, direction, at)
   var square = try board.neighbor(at, direction)
   while @is_king and not board.has(@obstacles, square) {
+    decreases 9 - steps(at, direction, square)
     invariant steps(at, direction, square) > 0 and (@is_king or steps(at, direction, square) == 1)
     invariant @is_clear(at, direction, square, square)
 

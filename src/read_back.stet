@@ -24,7 +24,7 @@ pub fn game_reads_back(
     match item {
       :ply(index) => replay.play_again(original, index, is_in_full, scanner)
       :mark(mark) => replay.add_mark(mark, scanner)
-      :comment(comment) => replay.game.add_comment(comment)
+      :comment(comment) => replay.add_comment(comment)
       :variation_start => replay.open_variation(scanner)
       :variation_end => replay.close_variation(scanner)
     }

@@ -35,6 +35,9 @@ pub fn read_next_game(text: [u8], edit offset: Size) -> Game? fails Problem {
 
 fn read_one(edit scanner: Scanner) -> Game {
   claim if succeeds { result.nesting().outer.is_empty() }
+  claim if succeeds {
+    scanner.goes_on_from(old scanner) and scanner.at > old scanner.at
+  }
 
   var replay = read_header(edit scanner)
   replay.read_moves(edit scanner)
@@ -45,8 +48,15 @@ fn read_one(edit scanner: Scanner) -> Game {
 
 // Reads the tags, and any comments before the first move.
 fn read_header(edit scanner: Scanner) -> Replay {
+  claim scanner.goes_on_from(old scanner)
+  claim if succeeds { result.game.is_blank() or scanner.at > old scanner.at }
+
   var tags = Header.new(), comments = List<Text>()
   loop {
+    decreases scanner.left()
+    invariant scanner.goes_on_from(old scanner)
+    invariant tags.is_empty() or scanner.at > old scanner.at
+
     var ahead = scanner
     match ahead.next_token() {
       :tag(tag) => tags.add(tag) catch bad { fail ahead.problem(:bad_tag, bad.message) }
@@ -66,9 +76,13 @@ fn read_header(edit scanner: Scanner) -> Replay {
 // line introduce the next game, if there is one.
 fn read_afterword(edit scanner: Scanner, edit replayed: Game) {
   claim replayed.nesting() == (old replayed).nesting()
+  claim scanner.goes_on_from(old scanner)
 
   var ahead = scanner, later = List<Text>()
   while ahead.peek_byte() != '[' {
+    decreases ahead.left()
+    invariant scanner.goes_on_from(old scanner) and ahead.goes_on_from(scanner)
+
     match ahead.next_token() {
       :comment(comment) if later.is_empty() and not scanner.is_at_line_end() => {
         replayed.add_comment(comment)
@@ -102,6 +116,7 @@ type Replay {
 }
   // It stands where the brackets that it has read say that it does.
   claim @latest == @game.nesting().line.latest and @has_moved == @game.nesting().line.has_moved
+  claim if @takes_any_number { @game.all_plies().is_empty() }
   claim @branches.size == @game.nesting().outer.size
   claim every depth, branch in @branches { @game.nesting().outer[depth].latest == branch.replaced }
 
@@ -110,12 +125,19 @@ type Branch { replaced: Size, bracket: Scanner }
 
 // Reads up to the result, the next game's first tag or the end of the text.
 fn Replay.read_moves(edit self, edit scanner: Scanner) {
+  claim scanner.goes_on_from(old scanner)
+  claim if succeeds { identical(@game, old @game) or scanner.at > old scanner.at }
+
   while scanner.peek_byte() != '[' {
+    decreases scanner.left()
+    invariant scanner.goes_on_from(old scanner)
+    invariant identical(@game, old @game) or scanner.at > old scanner.at
+
     match scanner.next_token() {
       :number(number) => @check_number(number, scanner)
       :move(written) => @play(written, scanner)
       :mark(mark) => @add_mark(mark, scanner)
-      :comment(comment) => @game.add_comment(comment)
+      :comment(comment) => @add_comment(comment)
       :open => @open_variation(scanner)
       :close => @close_variation(scanner)
       :outcome(outcome) => return @settle(outcome, scanner)
@@ -154,6 +176,8 @@ fn Replay.add_mark(edit self, take mark: Text, scanner: Scanner) {
   @game.add_mark(mark)
 }
 
+fn Replay.add_comment(edit self, take comment: Text) { @game.add_comment(comment) }
+
 fn Replay.open_variation(edit self, scanner: Scanner) {
   from scanner
 
@@ -183,13 +207,15 @@ fn Replay.settle(edit self, outcome: Outcome, scanner: Scanner) {
 }
 
 fn Replay.finish(take self, scanner: Scanner) -> Game {
-  claim if succeeds { result.nesting().outer.is_empty() }
+  claim if succeeds {
+    result.nesting().outer.is_empty() and not (old @game).is_blank()
+  }
 
   if @branches.last() is some(branch) {
     fail branch.bracket.problem(:syntax, "this variation isn't closed before the game ends")
   }
 
-  if @game.all_plies().is_empty() and @game.all_tags().is_empty() {
+  if @game.is_blank() {
     fail scanner.problem(:no_game, "a game needs a tag or a move")
   }
 

@@ -47,6 +47,23 @@ pub fn Scanner.new(text: [u8], at: Size) -> Scanner {
   Scanner { text, start: at, at }
 }
 
+pub spec fn Scanner.left(self) -> Int { @text.size - @at }
+
+pub spec fn Scanner.goes_on_from(self, earlier: Scanner) -> Bool {
+  @text == earlier.text and @at >= earlier.at
+}
+
+// There's no blank or dot to skip.
+spec fn Scanner.is_at_token(self) -> Bool {
+  rest = @text[@at..]
+  not (rest.first() is some(byte) and blanks.has(byte))
+    and not rest.starts_with("\u{a0}")
+    and not rest.starts_with("\u{202f}")
+    and not rest.starts_with("\u{feff}")
+    and not rest.starts_with(".")
+    and not rest.starts_with("…")
+}
+
 // Returns a Problem that points to the latest token.
 pub fn Scanner.problem(self, reason: Reason, take message: Text) -> Problem {
   problem.at(@text, @start, reason, message)
@@ -67,13 +84,25 @@ pub fn Scanner.is_at_line_end(self) -> Bool {
 
 // Moves to the next token and returns its first byte, or none at the end of the text.
 pub fn Scanner.peek_byte(edit self) -> u8? {
+  claim @goes_on_from(old self) and result == @text.get(@at) and @is_at_token()
+  claim if (old self).is_at_token() { @at == old @at }
+
   @skip_blanks()
-  while @eat_dots() { @skip_blanks() }
+  while @eat_dots() {
+    decreases @left()
+
+    @skip_blanks()
+  }
+
   @start = @at
   @text.get(@at)
 }
 
 pub fn Scanner.next_token(edit self) -> Token {
+  claim @goes_on_from(old self)
+  claim if succeeds and result is not :end { @at > old @at }
+  claim if succeeds and result is :tag(_) and (old self).is_at_token() { @text.get(old @at) == '[' }
+
   match @peek_byte() else return :end {
     '0'..='9' => @read_numeric()
     '!' | '?' => :mark(@eat_text(@run_size(judgments)))
@@ -83,6 +112,9 @@ pub fn Scanner.next_token(edit self) -> Token {
 
 // Reads a token that begins with a symbol.
 fn Scanner.read_symbolic(edit self) -> Token {
+  claim @goes_on_from(old self) and (fails or @at > old @at)
+  claim if succeeds and result is :tag(_) { @text.get(old @at) == '[' }
+
   if @eat("$") { return :mark(@read_glyph()) }
   if @eat("\{") { return :comment(@read_comment()) }
   if @eat("%") or @eat(";") { return :comment(@read_line_comment()) }
@@ -97,6 +129,8 @@ fn Scanner.read_symbolic(edit self) -> Token {
 
 // Reads a move, a move's number or a result.
 fn Scanner.read_numeric(edit self) -> Token {
+  claim @goes_on_from(old self) and (fails or (@at > old @at and result is not :tag(_)))
+
   if @eat("1/2-1/2") { return :outcome(:drawn) }
   first = @eat_digits()
   @skip_blanks()
@@ -111,6 +145,8 @@ fn Scanner.read_numeric(edit self) -> Token {
 
 // No move looks like a result, since those name square 0, or square 1 twice.
 fn Scanner.read_plain_move_or_outcome(edit self, first: [u8]) -> Token {
+  claim @goes_on_from(old self)
+
   @skip_blanks()
   second = @eat_digits()
   if first is [a] and second is [b] and parse_outcome("{Char(a)}-{Char(b)}") is some(outcome) {
@@ -121,8 +157,12 @@ fn Scanner.read_plain_move_or_outcome(edit self, first: [u8]) -> Token {
 }
 
 fn Scanner.read_capture(edit self, first: [u8]) -> Notation {
+  claim @goes_on_from(old self)
+
   var via = List<Square>()
   loop {
+    decreases @left()
+
     @skip_blanks()
     number = @eat_digits()
     stop = @square(number)
@@ -158,6 +198,8 @@ fn Scanner.read_line_comment(edit self) -> Text {
 }
 
 fn Scanner.read_tag(edit self) -> Tag {
+  claim @goes_on_from(old self)
+
   @skip_blanks()
   name = @eat_text(@run_size(name_bytes))
   @skip_blanks()
@@ -194,7 +236,11 @@ fn Scanner.decode(self, bytes: [u8]) -> Text {
 
 // Word processors add byte order marks, and French ones put a no-break space before ! and ?.
 fn Scanner.skip_blanks(edit self) {
+  claim @goes_on_from(old self)
+
   loop {
+    decreases @left()
+
     @at = @text.skip(@at, blanks)
     if not (@eat("\u{a0}") or @eat("\u{202f}") or @eat("\u{feff}")) { return }
   }
