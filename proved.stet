@@ -1,6 +1,6 @@
 // Laws about several calls. Nothing calls these functions, which are only here to be proved.
 
-import ./src/board { Position }
+import ./src/board { Position, Square }
 import ./src/moves { Move }
 import ./src/notation { Notation }
 import ./src/rules
@@ -25,4 +25,71 @@ pub proof fn captures_are_told_apart(position: Position, a: Move, b: Move) {
   require not notation.remove_the_same(position, a, b)
 
   claim notation.notate(position, a) != notation.notate(position, b)
+}
+
+spec fn count_removed(position: Position, move: Move) -> Int {
+  range_list(1, 51).count(square => 1 <= square <= 50 and rules.removes(position, move, square))
+}
+
+// The rules count a capture's jumps. This says it in pieces: no capture at all, legal or not,
+// removes more than a legal move does.
+pub proof fn legal_move_removes_the_most(position: Position, move: Move, other: Move) {
+  require rules.is_legal(position, move), rules.is_capture(position, other)
+  claim count_removed(position, move) >= count_removed(position, other) > 0
+
+  each_jump_removes_one(position, move.from, move.via + [move.to])
+  each_jump_removes_one(position, other.from, other.via + [other.to])
+}
+
+spec fn is_jumped(position: Position, from: Square, stops: [Square], square: Int) -> Bool {
+  1 <= square <= 50
+    and rules.has_opponent(position, square)
+    and rules.passes_over(from, stops, square)
+}
+
+proof fn each_jump_removes_one(position: Position, from: Square, stops: [Square]) {
+  require rules.is_chain(position, from, stops)
+  claim range_list(1, 51).count(square => is_jumped(position, from, stops, square)) == stops.size
+  claim rules.has_piece(position, position.turn, from)
+
+  if stops.last() is some(to) {
+    earlier = stops[..stops.size - 1]
+    each_jump_removes_one(position, from, earlier)
+    prove every victim: Square {
+      if rules.is_jump(position, from, rules.end_of(from, earlier), victim, to)
+          and not rules.passes_over(from, earlier, victim) {
+        range_list(1, 51).count(square => is_jumped(position, from, stops, square)) == stops.size
+      }
+    } by {
+      prove every square in 1..51 {
+        is_jumped(position, from, stops, square)
+          == (is_jumped(position, from, earlier, square) or square == victim)
+      }
+
+      count_grows_by_one(position, from, earlier, stops, victim, 51)
+    }
+  }
+}
+
+proof fn count_grows_by_one(
+  position: Position,
+  from: Square,
+  earlier: [Square],
+  stops: [Square],
+  victim: Square,
+  end: Int,
+) {
+  require 1 <= end <= 51, not is_jumped(position, from, earlier, victim)
+  require every square in 1..51 {
+    is_jumped(position, from, stops, square)
+      == (is_jumped(position, from, earlier, square) or square == victim)
+  }
+
+  claim range_list(1, end).count(square => is_jumped(position, from, stops, square))
+    == range_list(1, end).count(square => is_jumped(position, from, earlier, square))
+      + (if victim < end { 1 } else { 0 })
+
+  if end > 1 {
+    count_grows_by_one(position, from, earlier, stops, victim, end - 1)
+  }
 }
