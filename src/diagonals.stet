@@ -75,14 +75,5 @@ pub proof fn neighbor_is_next(from: Square, direction: Direction, at: Square) {
 
   claim if board.neighbor(at, direction) is none {
     every square: Square { steps(from, direction, square) <= steps(from, direction, at) }
-  } by {
-    prove every square: Square { steps(from, direction, square) <= steps(from, direction, at) } by {
-      edge_is_last(from, direction, at, square)
-    }
   }
-}
-
-proof fn edge_is_last(from: Square, direction: Direction, at: Square, square: Square) {
-  require steps(from, direction, at) >= 0, board.neighbor(at, direction) is none
-  claim steps(from, direction, square) <= steps(from, direction, at) by bits
 }

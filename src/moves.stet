@@ -1,4 +1,4 @@
-// The rules of international draughts: which moves are legal, and what each does to the board.
+// Finds the legal moves, and plays them. The claims hold this code to rules.stet.
 
 part search_proof
 
@@ -51,17 +51,16 @@ pub fn captured(position: Position, move: Move) -> Squares {
       board.has(passed, square) == rules.passes_over(move.from, move.via[.._done], square)
     }
 
+    // The table has the squares that the rules put between two others.
     proof diagonals.between_is_right(at, stop)
     passed |= board.between(at, stop)
     at = stop
   }
 
   proof diagonals.between_is_right(at, move.to)
-  proof board.same_members(
-    (passed | board.between(at, move.to)) & position.pieces(position.turn.opponent()),
-    0,
-  )
-  (passed | board.between(at, move.to)) & position.pieces(position.turn.opponent())
+  victims = (passed | board.between(at, move.to)) & position.pieces(position.turn.opponent())
+  proof board.same_members(victims, 0)
+  victims
 }
 
 // Returns the position after a legal move.
@@ -93,7 +92,7 @@ pub fn play(position: Position, move: Move) -> Position {
   kings = (position.kings & ~from & ~removed) | (if ends_as_king { to } else { 0 })
 
   (white, black) = if side == :white { (own, others) } else { (others, own) }
-  prove board.is_possible(white, black, kings) by bits
+  prove board.is_possible(white, black, kings) by { cases side, ends_as_king }
   Position { white, black, kings, turn: side.opponent() }
 }
 
@@ -115,10 +114,7 @@ fn plain_moves(position: Position) -> List<Move> {
       if rules.is_step(position, move) and not board.has(_rest.left, move.from) { found.has(move) }
     }
 
-    spec earlier = found
     for _done, direction in Direction.all {
-      invariant every move in found { rules.is_step(position, move) }
-      invariant every move in earlier { found.has(move) }
       invariant every move: Move {
         if rules.is_step(position, move)
             and move.from == from
@@ -146,7 +142,6 @@ fn add_steps(position: Position, from: Square, direction: Direction, edit found:
   }
 
   is_king = board.has(position.kings, from)
-  proof diagonals.neighbor_is_next(from, direction, from)
   prove every move: Move {
     if rules.is_step(position, move) and move.from == from and heading(from, move.to) == direction {
       steps(from, direction, move.to) > 0
@@ -167,7 +162,6 @@ fn add_steps(position: Position, from: Square, direction: Direction, edit found:
     }
 
     invariant every move in found { (old found).has(move) or rules.is_step(position, move) }
-    invariant every move in old found { found.has(move) }
     invariant every move: Move {
       if move.from == from
           and move.via.is_empty()
@@ -216,8 +210,9 @@ fn longest_captures(position: Position) -> List<Move> {
 
     decreases left
     invariant (_rest.left & ~position.pieces(position.turn)) == 0
-    invariant via.is_empty()
-    invariant every move in longest.moves {
+
+    // All that it has found are captures, and it has tried each of the pieces that it has passed.
+    invariant via.is_empty() and every move in longest.moves {
       is_playable(position, move) and rules.is_capture(position, move)
     }
 
@@ -299,6 +294,7 @@ fn Jumper.search(
   }
 }
 
+// Offers each of those ways whose next jump is in one direction.
 fn Jumper.search_toward(
   self,
   direction: Direction,
@@ -316,6 +312,7 @@ fn Jumper.search_toward(
     }
   }
 
+  // Any capture that goes on from here jumps one of the targets next.
   spec path = via
   prove every move: Move {
     if @goes_on(path, move) {
@@ -329,8 +326,9 @@ fn Jumper.search_toward(
 
   victim = @square_to_jump(at, direction) else return
   if not board.has(targets, victim) { return }
-  prove rules.has_opponent(@position, victim) by { unfold @has_reached(path, at, targets) }
+  prove rules.has_opponent(@position, victim)
 
+  // In this direction that's `victim`, and it lands somewhere in the free run behind it.
   prove every move: Move {
     if @goes_on(path, move) and heading(at, landing(move, path)) == direction {
       @can_jump(at, victim, landing(move, path))
@@ -367,7 +365,6 @@ fn Jumper.search_toward(
     prove @is_clear(at, direction, victim, to)
     proof jump_is_clear(self, at, direction, victim, to)
     proof jump_extends_chain(self, path, at, targets, victim, to)
-    spec earlier = longest
     longest.offer(@from, via, to)
     prove @adds_captures(old longest, longest)
     via.push(to)
@@ -417,7 +414,6 @@ fn Jumper.square_to_jump(self, at: Square, direction: Direction) -> Square? {
   var square = try board.neighbor(at, direction)
   while @is_king and not board.has(@obstacles, square) {
     decreases 9 - steps(at, direction, square)
-    invariant steps(at, direction, square) > 0 and (@is_king or steps(at, direction, square) == 1)
     invariant @is_clear(at, direction, square, square)
 
     proof diagonals.neighbor_is_next(at, direction, square)

@@ -134,7 +134,6 @@ fn has_rival(position: Position, move: Move) -> Bool {
 pub fn is_same_play(position: Position, a: Move, b: Move) -> Bool {
   claim result == (a.from == b.from and a.to == b.to and remove_the_same(position, a, b))
 
-  proof board.same_members(captured(position, a), captured(position, b))
   a.from == b.from and a.to == b.to and captured(position, a) == captured(position, b)
 }
 
@@ -156,7 +155,6 @@ fn visits_in_order(route: [Square], stops: [Square]) -> Bool {
 
   var reached = 0
   for _done, square in route {
-    invariant reached <= _done and (reached < _done or stops[..reached] == route[.._done])
     invariant every count in 0..=stops.size {
       abbreviates(stops[..count], route[.._done]) == (count <= reached)
     }

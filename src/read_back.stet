@@ -19,8 +19,7 @@ pub fn game_reads_back(
   for _done, item in items {
     invariant replay.game.all_items() == items[.._done] and repeats(replay.game, original)
 
-    spec nesting = replay.game.nesting()
-    prove lines.may_come_next(nesting, item)
+    prove lines.may_come_next(replay.game.nesting(), item)
     match item {
       :ply(index) => replay.play_again(original, index, is_in_full, scanner)
       :mark(mark) => replay.add_mark(mark, scanner)

@@ -54,8 +54,6 @@ fn read_header(edit scanner: Scanner) -> Replay {
   var tags = Header.new(), comments = List<Text>()
   loop {
     decreases scanner.left()
-    invariant scanner.goes_on_from(old scanner)
-    invariant tags.is_empty() or scanner.at > old scanner.at
 
     var ahead = scanner
     match ahead.next_token() {
@@ -130,8 +128,6 @@ fn Replay.read_moves(edit self, edit scanner: Scanner) {
 
   while scanner.peek_byte() != '[' {
     decreases scanner.left()
-    invariant scanner.goes_on_from(old scanner)
-    invariant identical(@game, old @game) or scanner.at > old scanner.at
 
     match scanner.next_token() {
       :number(number) => @check_number(number, scanner)

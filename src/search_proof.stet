@@ -57,6 +57,7 @@ spec fn Jumper.adds_captures(self, before: Longest, after: Longest) -> Bool {
     }
 }
 
+// The first few jumps of a chain are a chain too.
 proof fn chain_begins(position: Position, from: Square, stops: [Square], count: Int) {
   require 0 <= count <= stops.size
   claim if rules.is_chain(position, from, stops) { rules.is_chain(position, from, stops[..count]) }
@@ -78,8 +79,6 @@ proof fn next_jump_is_allowed(
 
   stops = move.via + [move.to]
   chain_begins(jumper.position, jumper.from, stops, via.size + 1)
-  prove stops[..via.size + 1] == via + [landing(move, via)]
-  prove rules.can_jump_to(jumper.position, jumper.from, via, landing(move, via))
 }
 
 proof fn ends_or_goes_on(jumper: Jumper, via: [Square], move: Move) {
@@ -89,6 +88,7 @@ proof fn ends_or_goes_on(jumper: Jumper, via: [Square], move: Move) {
     or jumper.goes_on(via + [landing(move, via)], move)
 }
 
+// What the rules ask of a jump, in steps along its diagonal.
 proof fn jump_is_clear(
   jumper: Jumper,
   at: Square,
@@ -120,11 +120,6 @@ proof fn jump_extends_chain(
     if move.from == jumper.from and move.via == via and move.to == to {
       rules.is_capture(jumper.position, move)
     }
-  }
-
-  prove every square: Square {
-    rules.passes_over(jumper.from, via + [to], square)
-      == (rules.passes_over(jumper.from, via, square) or rules.lies_between(at, square, to))
   }
 }
 
