@@ -140,6 +140,21 @@ pub fn Game.number_from(edit self, first: u32) {
 pub fn Game.play(edit self, previous: Size?, depth: Size, written: Notation) -> Size fails Refusal {
   proved require previous == @nesting().line.latest and depth == @nesting().outer.size
 
+  // It's the move that was written, judged in the position after `previous`.
+  spec position = (old self).position_after(previous)
+  claim (fails Refusal.illegal)
+    == every move: Move { not notation.is_reading(position, written, move) }
+  claim if succeeds {
+    result == old @plies.size
+      and @plies.get(result) is some(ply)
+      and ply.before == position
+      and every move: Move {
+        if notation.is_reading(position, written, move) {
+          rules.leads_to(position, move, ply.after)
+        }
+      }
+  }
+
   before = @position_after(previous)
   move = notation.resolve(before, written)
   captured = moves.captured(before, move)
