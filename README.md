@@ -71,24 +71,43 @@ its variations go.
 [NOTES.md](NOTES.md) has the finer rules.
 
 ## What's proved and what's tested
-Here a *legal* move is one that the library's move finder lists. **That it lists the right moves,
-and the right victims for each, is only tested:** against a separate plain model on thousands of
-positions, and against the well-known perft counts.
+The proofs judge the code by three statements that never run: [the rules](src/rules.stet) in rows
+and columns, [what brackets mean](src/lines.stet), and [what a clean score says](src/score.stet).
+No proof can show that those are the federation's rules. But the move finder that's proved to follow
+them also agrees with a separate plain model on thousands of positions, and with the well-known
+perft counts.
 
-Proved:
-- Every move in a game, variations included, is legal in the position left by the move that it
-  answers, or in the starting position.
-- A move is refused as illegal just when no legal move fits it, and as ambiguous just when two fit
-  that remove different pieces. Matching a partial route's stops is only tested.
-- The squares chosen for a capture include its route just when another legal move has the same
-  endpoints and removes different pieces. Two such captures never get the same squares.
-- The squares chosen for a legal move are always accepted again, and lead to the same position.
-- A move touches no piece but the mover and its victims, and the sides take turns.
-- No index, sum or range can panic. Six explicit checks of the library's own bookkeeping, and one
-  of the stack, remain at run time.
+Proved, for every position and every game:
+- The move finder lists every legal move and no other. Men step forward and capture both ways, kings
+  fly, no piece is jumped twice, and a capture of the most pieces is compulsory.
+- A move removes just the pieces that it jumps, crowns a man just when it stops on the far row,
+  touches nothing else, and passes the turn.
+- Every move in a game is legal in the position reached. A variation starts from the position before
+  the move that it replaces, and the outer line then goes on from that move.
+- A move's squares are refused as illegal just when no legal move fits them, and as ambiguous just
+  when two fit that remove different pieces. That covers partial routes.
+- Apart from its spaces and line breaks, a written score is the game's tags, then its moves, marks,
+  comments and brackets in order, then its result. With `when_needed`, a capture has its route just
+  when another legal move in its own position has the same endpoints and removes different pieces.
+  Two such captures never get the same squares.
+- When a game's moves, abbreviated that way or in full, are replayed with its brackets, none is
+  refused and every position comes back, in the variations too.
+- Reading any bytes, and writing any game, ends without a panic, given enough memory and stack. Each
+  game that's read from a collection moves the offset on, and a refusal leaves it alone.
 
-Only tested: crowning; turning text into moves and back; which move a variation branches from; move
-numbers, tags, comments and results; and the C callers, which run under sanitizers. So the round
-trip of a whole score is tested, on generated games with nested variations, and not proved.
+**The proofs don't cover turning text into moves, brackets, comments and tags, nor where the writer
+puts spaces and line breaks.** So the round trip of a whole text is tested and not proved, on
+generated games and collections with nested variations.
 
-A collection of 100,000 games (71 MB) is read and rewritten in about five seconds.
+Also only tested:
+- FENs, move numbers and results, that reading keeps every tag, mark and comment, and which game of
+  a collection gets each.
+- A refusal's reason, line, column and message. The place is checked on generated scores that are
+  cut off at every token and inside it, or have a stray token, an illegal move or damaged bytes.
+- Which route is written when several remove the same pieces.
+- The C callers, which run under sanitizers, and on very large scores with a small stack.
+
+Checked at run time: the stack, and the arguments that C passes.
+
+A collection of 100,000 random games (56 MB, nine million moves) is read and rewritten in about
+twelve seconds.
