@@ -92,7 +92,9 @@ pub fn play(position: Position, move: Move) -> Position {
   kings = (position.kings & ~from & ~removed) | (if ends_as_king { to } else { 0 })
 
   (white, black) = if side == :white { (own, others) } else { (others, own) }
-  prove board.is_possible(white, black, kings) by { cases side, ends_as_king }
+
+  // Alone, the board's `where` takes a long search to prove.
+  proof stays_possible(position, from, to, removed, ends_as_king)
   Position { white, black, kings, turn: side.opponent() }
 }
 

@@ -1,4 +1,4 @@
-// The terms and lemmas by which the search for captures is proved to follow the rules.
+// The terms and lemmas by which moves.stet is proved to follow the rules.
 
 part of moves
 
@@ -141,4 +141,27 @@ proof fn legal_is_playable(position: Position, move: Move) {
   if rules.is_capture(position, move) {
     prove rules.can_jump_to(position, move.from, move.via, move.to)
   }
+}
+
+proof fn stays_possible(
+  position: Position,
+  from: Squares,
+  to: Squares,
+  removed: Squares,
+  ends_as_king: Bool,
+) {
+  spec side = position.turn
+  spec own = (position.pieces(side) & ~from) | to
+  spec others = position.pieces(side.opponent()) & ~removed
+  spec kings = (position.kings & ~from & ~removed) | (if ends_as_king { to } else { 0 })
+
+  require (from & ~position.pieces(side)) == 0, (removed & ~position.pieces(side.opponent())) == 0
+  require (to & position.pieces(side.opponent())) == 0, (to & 1) == 0, (to >> 51) == 0
+  require ends_as_king or (to & side.crowning_row()) == 0
+
+  claim if side == :white {
+    board.is_possible(own, others, kings)
+  } else {
+    board.is_possible(others, own, kings)
+  } by bits
 }
