@@ -91,6 +91,15 @@ test "the result comes from the tag or from the end of the moves" {
   expect read_game(`[Result "4-6"] 32-28 1-1`).tag("Result") == "4-6"
 }
 
+test "a Result tag counts even if it's typed with blanks or a long dash" {
+  expect read_game(`[Result "2 - 0"] 32-28 0-2`) fails Problem { reason: :bad_tag, .. }
+  expect read_game(`[Result "1–0 "] 32-28`).outcome() == :white_won
+}
+
+test "a draw in halves may have a long dash, as any other result may" {
+  expect read_game("32-28 1/2–1/2").outcome() == :drawn
+}
+
 test "only comments may follow the result" {
   expect read_game("32-28 0-2 \{on time}").all_items() == [:ply(0), :comment("on time")]
   text = each("32-28 1-1 19-23", "32-28 (31-27 2-0)", `32-28 [A "b"]`)
