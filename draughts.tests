@@ -3,6 +3,7 @@
 import random
 import ./src/board
 import ./src/samples
+import ./src/tokens { Outcome }
 import ./src/typist { Typist, contents }
 
 fn expect_round_trip(typed: Typist) {
@@ -53,6 +54,50 @@ test "any comment or tag value is kept" (comment: Text, value: Text) {
   first = read_game("[White \"{escaped}\"] \{{kept}} 32-28")
   second = read_game(write_game(first, :when_needed))
   expect second.tag("White") == name and second.all_items() == [:comment(kept), :ply(0)]
+}
+
+// Each side's points, as in draughts and as in chess.
+table Points | white: Str | black: Str | outcome: Outcome {
+  win        | "2"        | "0"        | :white_won
+  loss       | "0"        | "2"        | :black_won
+  draw       | "1"        | "1"        | :drawn
+  forfeit    | "0"        | "0"        | :both_lost
+  chess_win  | "1"        | "0"        | :white_won
+  chess_loss | "0"        | "1"        | :black_won
+  chess_draw | "1/2"      | "1/2"      | :drawn
+}
+
+table Gap  | text: Str {
+  closed   | ""
+  space    | " "
+  tabs     | "\t\t"
+  no_break | "\u{a0}"
+  narrow   | "\u{202f}"
+}
+
+data TypedResult { points: Points, has_long_dash: Bool, gaps: [Gap; 4] }
+
+fn spell(typed: TypedResult) -> Text {
+  [a, b, c, d] = typed.gaps
+  dash = if typed.has_long_dash { "–" } else { "-" }
+  "{a.text}{typed.points.white}{b.text}{dash}{c.text}{typed.points.black}{d.text}"
+}
+
+test "a result means the same in the tag and after the moves, however it's typed" (
+  in_tag: TypedResult,
+  at_end: TypedResult,
+) {
+  expect read_game("32-28 {spell(at_end)}").outcome() == at_end.points.outcome
+
+  tagged = "[Result \"{spell(in_tag)}\"] 32-28 "
+  outcome = in_tag.points.outcome
+  clean = "[Result \"{outcome.points}\"]\n\n1. 32-28 {outcome.points}\n"
+  expect write_game(read_game(tagged), :when_needed) == clean
+  if at_end.points.outcome == outcome {
+    expect write_game(read_game(tagged + spell(at_end)), :when_needed) == clean
+  } else {
+    expect read_game(tagged + spell(at_end)) fails Problem { reason: :bad_tag, .. }
+  }
 }
 
 const fragments: List<Text> = [
