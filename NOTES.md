@@ -34,8 +34,9 @@
   refused, and so is a GameType other than 20.
 - A FEN is refused if it names a square twice or has an uncrowned man on its far row. It may have
   any number of pieces.
-- Results are written in draughts points, in the Result tag too. A tag that contradicts the final
-  result is refused, but `*` contradicts nothing. A tag such as "4-6" is kept, and not compared.
+- Results are written in draughts points, in the Result tag too, which may be typed in any form that
+  can end a game. A tag that contradicts the final result is refused, but `*` contradicts nothing.
+  Any other tag, such as "4-6" or "½-½", is kept, and not compared.
 - In a collection, a game ends at its result or at the tag after its moves. The next begins with a
   tag or `1.`. A comment on the result's line stays with its game, and one on a later line goes
   with the next game, if there is one. Reading stops at the first game that's refused.

@@ -88,7 +88,12 @@ test "the result comes from the tag or from the end of the moves" {
   text = each(`[Result "1-0"] 32-28 *`, `[Result "*"] 32-28 2-0`, `[Result "2-0"] 32-28 1-0`)
   expect read_game(text).outcome() == :white_won and read_game(text).tag("Result") == "2-0"
   expect read_game("32-28").outcome() == :unknown
-  expect read_game(`[Result "4-6"] 32-28 1-1`).tag("Result") == "4-6"
+}
+
+test "a Result tag that holds anything else is kept, and not compared" {
+  value = each("4-6", "", "?", "10-0", "1/2", "2-0 (forfait)", "2-0 \{forfait}", "2-0 0-2")
+  replayed = read_game("[Result \"{value}\"] 32-28 1-1")
+  expect replayed.tag("Result") == value and replayed.outcome() == :drawn
 }
 
 test "a Result tag counts even if it's typed with blanks or a long dash" {

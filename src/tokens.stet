@@ -18,13 +18,19 @@ pub table Outcome | points: Str {
 }
 
 // A win is worth two points in draughts, but many people type it as in chess.
-pub table parse_outcome(text: Str) -> Outcome? {
-  "*"                => :unknown
-  "2-0" or "1-0"     => :white_won
-  "0-2" or "0-1"     => :black_won
-  "1-1" or "1/2-1/2" => :drawn
-  "0-0"              => :both_lost
-  else               => none
+table outcome_of(points: Str) -> Outcome? {
+  "2-0" or "1-0" => :white_won
+  "0-2" or "0-1" => :black_won
+  "1-1"          => :drawn
+  "0-0"          => :both_lost
+  else           => none
+}
+
+// Reads a text that holds just a result, in any form that may end a game.
+pub fn parse_outcome(text: Str) -> Outcome? {
+  var scanner = Scanner.new(text, 0)
+  token = scanner.next_token() catch _ { return none }
+  if token is :outcome(outcome) and scanner.peek_byte() is none { outcome } else { none }
 }
 
 pub type Token =
@@ -131,16 +137,29 @@ fn Scanner.read_symbolic(edit self) -> Token {
 fn Scanner.read_numeric(edit self) -> Token {
   claim @goes_on_from(old self) and (fails or (@at > old @at and result is not :tag(_)))
 
-  if @eat("1/2-1/2") { return :outcome(:drawn) }
+  if @eat("1/2") { return @read_draw_in_halves() }
   first = @eat_digits()
   @skip_blanks()
   if @eat_dots() {
     return :number(first.to_int() else fail @problem(:wrong_number, "this number is too large"))
   }
 
-  if @eat("-") or @eat("–") { return @read_plain_move_or_outcome(first) }
+  if @eat_dash() { return @read_plain_move_or_outcome(first) }
   if @eat_cross() { return :move(@read_capture(first)) }
   fail @problem(:syntax, "expected a move such as 32-28, or a number such as 12.")
+}
+
+// Reads the rest of 1/2-1/2.
+fn Scanner.read_draw_in_halves(edit self) -> Token {
+  claim @goes_on_from(old self)
+
+  @skip_blanks()
+  if @eat_dash() {
+    @skip_blanks()
+    if @eat("1/2") { return :outcome(:drawn) }
+  }
+
+  fail @problem(:syntax, "expected the result 1/2-1/2")
 }
 
 // No move looks like a result, since those name square 0, or square 1 twice.
@@ -149,7 +168,7 @@ fn Scanner.read_plain_move_or_outcome(edit self, first: [u8]) -> Token {
 
   @skip_blanks()
   second = @eat_digits()
-  if first is [a] and second is [b] and parse_outcome("{Char(a)}-{Char(b)}") is some(outcome) {
+  if first is [a] and second is [b] and outcome_of("{Char(a)}-{Char(b)}") is some(outcome) {
     return :outcome(outcome)
   }
 
@@ -247,6 +266,8 @@ fn Scanner.skip_blanks(edit self) {
 }
 
 fn Scanner.eat_dots(edit self) -> Bool { @eat(".") or @eat("…") }
+
+fn Scanner.eat_dash(edit self) -> Bool { @eat("-") or @eat("–") }
 
 fn Scanner.eat_cross(edit self) -> Bool { @eat("x") or @eat("X") or @eat("×") }
 
