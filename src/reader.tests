@@ -18,6 +18,11 @@ test "marks and comments keep their places" {
   expect read_game("! 1. 32-28") fails Problem { reason: :syntax, .. }
 }
 
+test "a mark after a move's number isn't given to the move before" {
+  text = "1. 32-28 19-23 2. " + each("?? *", "! 28x19", "\{illisible} ?", "(18-22) ?")
+  expect read_game(text) fails Problem { reason: :syntax, .. }
+}
+
 test "an illegal move is refused where it stands" {
   expect read_game("1. 32-28 19-23\n2. 31-27") fails Problem {
     reason: :illegal_move,
