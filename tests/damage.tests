@@ -143,6 +143,23 @@ test "an illegal move in a collection is refused where it stands" (seed: u64) {
   }
 }
 
+fn is_comment(word: Word) -> Bool { word.text[0] is '{' | ';' }
+
+fn is_mark(word: Word) -> Bool { word.text[0] is '!' | '?' | '$' or word.text == "(!)" }
+
+test "a mark is accepted just where it follows a move, or one of its variations" (seed: u64) {
+  typed = typed_collection(seed, 1)
+  for index, word in typed.words {
+    text = "{typed.text[..word.start]} $99 {typed.text[word.start..]}"
+    judged = typed.words[..index].last_where(it => not is_comment(it) and not is_mark(it))
+    if judged is some(earlier) and (is_move(earlier) or earlier.text == ")") {
+      expect read_game(text).all_items().has(:mark("$99"))
+    } else {
+      expect refused_at(text) == place(text, word.start + 1)
+    }
+  }
+}
+
 fn expect_read_or_refused(text: [u8]) {
   _ = read_game(text) catch problem { expect problem.line >= 1 and problem.column >= 1 }
   found = refusal(text) else return
