@@ -25,7 +25,9 @@
   earlier move was mistyped. `X`, `×`, `–`, `…`, no-break spaces and byte order marks are accepted.
 - A wrong move number is refused. A game begins at 1, unless it has a FEN tag, when its first move
   may have any number from 1 to 4,294,967,295.
-- A variation needs a move of its own, and can't hold a result. A mark has to follow a move.
+- A variation needs a move of its own, and can't hold a result.
+- A mark has to follow a move, with only marks, comments and that move's variations between them.
+  So `2. ??` is refused. A comment between a number and its move is written before the number.
 - A game needs a tag or a move.
 - Comments and tags have to be UTF-8. Convert an older file first.
 - A comment's text is kept exactly. It's written in braces, unless it holds a `}`. Comments among

@@ -18,6 +18,7 @@ pub fn game_reads_back(
   items = original.all_items()
   for _done, item in items {
     invariant replay.game.all_items() == items[.._done] and repeats(replay.game, original)
+    invariant not replay.awaits_move and every branch in replay.branches { not branch.awaits_move }
 
     prove lines.may_come_next(replay.game.nesting(), item)
     match item {
@@ -52,6 +53,7 @@ fn Replay.play_again(edit self, original: Game, index: Size, is_in_full: Bool, s
     and original.all_plies()[index].previous == @latest
   claim succeeds and repeats(@game, original)
   claim @game.all_items() == (old self).game.all_items() + [:ply(index)]
+  claim not @awaits_move
 
   ply = original.ply(index)
   written = if is_in_full {

@@ -109,6 +109,8 @@ type Replay {
   latest: Size? = none,
   // Whether the line that's being read has a move of its own yet.
   has_moved: Bool = false,
+  // Whether that line has a number whose move hasn't come yet.
+  awaits_move: Bool = false,
   // The variations that are open, with the innermost last.
   branches: List<Branch> = [],
 }
@@ -118,8 +120,8 @@ type Replay {
   claim @branches.size == @game.nesting().outer.size
   claim every depth, branch in @branches { @game.nesting().outer[depth].latest == branch.replaced }
 
-// The ply that a variation replaces, and the scanner as it stood at the opening bracket.
-type Branch { replaced: Size, bracket: Scanner }
+// The ply that a variation replaces, and how its outer line and the scanner stood at its bracket.
+type Branch { replaced: Size, awaits_move: Bool, bracket: Scanner }
 
 // Reads up to the result, the next game's first tag or the end of the text.
 fn Replay.read_moves(edit self, edit scanner: Scanner) {
@@ -147,6 +149,7 @@ fn Replay.read_moves(edit self, edit scanner: Scanner) {
 fn Replay.check_number(edit self, number: Int, scanner: Scanner) {
   if @takes_any_number and u32.of(number) is some(first) and first > 0 { @game.number_from(first) }
   @takes_any_number = false
+  @awaits_move = true
 
   expected = @game.number_after(@latest)
   if number != expected {
@@ -164,11 +167,13 @@ fn Replay.play(edit self, written: Notation, scanner: Scanner) {
   }
 
   @has_moved = true
+  @awaits_move = false
   @takes_any_number = false
 }
 
+// In "19-23 2. ??", the mark stands for a move that couldn't be read, and doesn't judge 19-23.
 fn Replay.add_mark(edit self, take mark: Text, scanner: Scanner) {
-  if not @has_moved { fail scanner.problem(:syntax, "a mark has to follow a move") }
+  if not @has_moved or @awaits_move { fail scanner.problem(:syntax, "a mark has to follow a move") }
   @game.add_mark(mark)
 }
 
@@ -182,9 +187,10 @@ fn Replay.open_variation(edit self, scanner: Scanner) {
   }
 
   replaced = @latest else panic("a line that has moved has a latest ply")
-  @branches.push(Branch { replaced, bracket: scanner })
+  @branches.push(Branch { replaced, awaits_move: @awaits_move, bracket: scanner })
   @latest = @game.ply(replaced).previous
   @has_moved = false
+  @awaits_move = false
   @game.start_variation()
 }
 
@@ -195,6 +201,7 @@ fn Replay.close_variation(edit self, scanner: Scanner) {
 
   branch = @branches.pop() else fail scanner.problem(:syntax, "no variation is open")
   @latest = branch.replaced
+  @awaits_move = branch.awaits_move
   @game.end_variation()
 }
 

@@ -23,6 +23,10 @@ test "a mark after a move's number isn't given to the move before" {
   expect read_game(text) fails Problem { reason: :syntax, .. }
 }
 
+test "a number that ends a variation doesn't stop a mark on the outer move" {
+  expect read_game("1. 32-28 (1. 31-27 19-23 2.) ?").all_items().last() == :mark("?")
+}
+
 test "an illegal move is refused where it stands" {
   expect read_game("1. 32-28 19-23\n2. 31-27") fails Problem {
     reason: :illegal_move,
