@@ -157,6 +157,13 @@ test "a bad game is placed in the whole collection, and doesn't spoil the one be
   expect offset == 10
 }
 
+test "a game isn't refused for the next game's comment" {
+  text = concat(["1. 32-28 *\n\{Deuxi", [0xe8], "me ronde}\n1. 31-27 *"])
+  var offset: Size = 0
+  expect read_next_game(text, edit offset) is not none
+  expect read_next_game(text, edit offset) fails Problem { reason: :encoding, line: 2, .. }
+}
+
 test "a move that's mistyped as a result doesn't cut a game short" {
   var offset: Size = 0
   expect read_next_game("1. 32-28 1-1 2. 37-32", edit offset) fails Problem { reason: :syntax, .. }
