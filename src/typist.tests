@@ -31,8 +31,8 @@ pub fn contents(replayed: Game) -> Contents {
   }
 }
 
-// A token, and the offset where it was typed.
-pub data Word { start: Size, text: Text }
+// A token, the offset where it was typed, and how many games come before its own.
+pub data Word { start: Size, text: Text, games_before: Int }
 
 // `game` is the one that's being typed.
 pub data Typist {
@@ -40,6 +40,7 @@ pub data Typist {
   text: Text = "",
   words: List<Word> = [],
   game: Contents = Contents {},
+  games_before: Int = 0,
 }
 
 fn Typist.pick(edit self, choices: [Str]) -> Text { choices[@rng.below(choices.size)] }
@@ -51,7 +52,7 @@ fn Typist.type_token(edit self, token: Str) {
 }
 
 fn Typist.type_at_once(edit self, token: Str) {
-  @words.push(Word { start: @text.size, text: token })
+  @words.push(Word { start: @text.size, text: token, games_before: @games_before })
   @text.add(token)
 }
 
@@ -59,6 +60,7 @@ pub fn Typist.type_collection(edit self, count: Int) -> List<Contents> {
   var games = List<Contents>(), is_closed = true
   for index in 0..count {
     @game = Contents {}
+    @games_before = index
 
     // A game that has no result goes on up to the next tag, and takes any comment before it.
     if is_closed { @type_comments(0.3) }

@@ -160,6 +160,32 @@ test "a mark is accepted just where it follows a move, or one of its variations"
   }
 }
 
+// Returns how many games are read before one is refused, or none if none is.
+fn games_before_refusal(text: [u8]) -> Int? {
+  var offset: Size = 0, count = 0
+  loop {
+    found = read_next_game(text, edit offset) catch _ { return count }
+    if found is none { return none }
+    count += 1
+  }
+}
+
+test "a bad comment, tag or move costs its own game, and none before it" (seed: u64) {
+  typed = typed_collection(seed, 3)
+  for word in typed.words {
+    (before, after) = (typed.text[..word.start], typed.text[word.start + word.text.size..])
+    spoiled: List<u8> = if is_comment(word) or word.text.starts_with("[") {
+      concat([word.text[..1], [0xe8], word.text[1..]])
+    } else if is_move(word) {
+      copy "28-29".bytes
+    } else {
+      continue
+    }
+
+    expect games_before_refusal(concat([before, spoiled, after])) == word.games_before
+  }
+}
+
 fn expect_read_or_refused(text: [u8]) {
   _ = read_game(text) catch problem { expect problem.line >= 1 and problem.column >= 1 }
   found = refusal(text) else return
