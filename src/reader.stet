@@ -76,27 +76,29 @@ fn read_afterword(edit scanner: Scanner, edit replayed: Game) {
   claim replayed.nesting() == (old replayed).nesting()
   claim scanner.goes_on_from(old scanner)
 
-  var ahead = scanner, later = List<Text>()
-  while ahead.peek_byte() != '[' {
-    decreases ahead.left()
-    invariant scanner.goes_on_from(old scanner) and ahead.goes_on_from(scanner)
+  has_next_game = is_before_game(scanner)
+  loop {
+    decreases scanner.left()
 
-    match ahead.next_token() {
-      :comment(comment) if later.is_empty() and not scanner.is_at_line_end() => {
-        replayed.add_comment(comment)
-        scanner = ahead
-      }
-      :comment(comment) => later.push(comment)
-      :end => {
-        for comment in take later { replayed.add_comment(comment) }
-        scanner = ahead
-        return
-      }
-      :number(1) => return
+    if has_next_game and scanner.is_at_line_end() { return }
+    replayed.add_comment(scanner.next_comment() else break)
+  }
 
-      // A move that was mistyped as a result mustn't cut its game short.
-      else => fail ahead.problem(:syntax, "the game has already ended")
-    }
+  // A move that was mistyped as a result mustn't cut its game short.
+  if not has_next_game and scanner.next_token() is not :end {
+    fail scanner.problem(:syntax, "the game has already ended")
+  }
+}
+
+// Returns whether a game begins after any comments. What they hold may be that game's fault, so it
+// isn't judged here.
+fn is_before_game(scanner: Scanner) -> Bool {
+  var ahead = scanner
+  {
+    ahead.skip_comments()
+    ahead.peek_byte() == '[' or ahead.next_token() is :number(1)
+  } catch _ {
+    false
   }
 }
 

@@ -116,14 +116,30 @@ pub fn Scanner.next_token(edit self) -> Token {
   }
 }
 
+// Reads the next token if it's a comment.
+pub fn Scanner.next_comment(edit self) -> Text? {
+  claim @goes_on_from(old self)
+  claim if succeeds and result is not none { @at > old @at }
+
+  _ = @peek_byte()
+  comment = try @eat_comment()
+  @decode(comment)
+}
+
+// Moves past any comments, whatever their encoding.
+pub fn Scanner.skip_comments(edit self) {
+  while @peek_byte() is not none and @eat_comment() is not none {
+    decreases @left()
+  }
+}
+
 // Reads a token that begins with a symbol.
 fn Scanner.read_symbolic(edit self) -> Token {
   claim @goes_on_from(old self) and (fails or @at > old @at)
   claim if succeeds and result is :tag(_) { @text.get(old @at) == '[' }
 
   if @eat("$") { return :mark(@read_glyph()) }
-  if @eat("\{") { return :comment(@read_comment()) }
-  if @eat("%") or @eat(";") { return :comment(@read_line_comment()) }
+  if @eat_comment() is some(comment) { return :comment(@decode(comment)) }
   if @eat("[") { return :tag(@read_tag()) }
   if @eat("(!)") { return :mark("(!)") }
   if @eat("(?)") { return :mark("(?)") }
@@ -205,15 +221,20 @@ fn Scanner.read_glyph(edit self) -> Text {
   @decode(@text[@start..@at])
 }
 
-fn Scanner.read_comment(edit self) -> Text {
+// Moves past a comment that begins here, and returns what it holds.
+fn Scanner.eat_comment(edit self) -> [u8]? {
+  claim @goes_on_from(old self)
+  claim if succeeds { (result is none) == (@at == old @at) }
+
+  if @eat("%") or @eat(";") {
+    return @eat_bytes(@text[@at..].find_in(line_ends) else (@text.size - @at))
+  }
+
+  if not @eat("\{") { return none }
   size = @text[@at..].find('}') else fail @problem(:syntax, "this comment is never closed")
-  comment = @eat_text(size)
+  comment = @eat_bytes(size)
   @at += 1
   comment
-}
-
-fn Scanner.read_line_comment(edit self) -> Text {
-  @eat_text(@text[@at..].find_in(line_ends) else (@text.size - @at))
 }
 
 fn Scanner.read_tag(edit self) -> Tag {
@@ -280,15 +301,18 @@ fn Scanner.eat(edit self, expected: Str) -> Bool {
 // Returns how many of the next bytes are in the set.
 fn Scanner.run_size(self, set: AsciiSet) -> Size { @text.skip(@at, set) - @at }
 
-fn Scanner.eat_digits(edit self) -> [u8] {
-  size = @run_size(digits)
-  @at += size
-  @text[@at - size..@at]
-}
+fn Scanner.eat_digits(edit self) -> [u8] { @eat_bytes(@run_size(digits)) }
 
 fn Scanner.eat_text(edit self, size: Size) -> Text {
   require size <= @text.size - @at
 
+  bytes = @eat_bytes(size)
+  @decode(bytes)
+}
+
+fn Scanner.eat_bytes(edit self, size: Size) -> [u8] {
+  require size <= @text.size - @at
+
   @at += size
-  @decode(@text[@at - size..@at])
+  @text[@at - size..@at]
 }
