@@ -169,6 +169,12 @@ test "a move that's mistyped as a result doesn't cut a game short" {
   expect read_next_game("1. 32-28 1-1 2. 37-32", edit offset) fails Problem { reason: :syntax, .. }
 }
 
+test "Black's first move isn't taken for the start of another game" {
+  text = each(`[FEN "W:WK1:B16"] 1. 1-1 1... 16-21`, "1. 32-28* 1… 19-23")
+  var offset: Size = 0
+  expect read_next_game(text, edit offset) fails Problem { reason: :syntax, .. }
+}
+
 test "a second game isn't dropped when one was expected" {
   expect read_game("1. 32-28 *\n1. 31-27 *") fails Problem { reason: :syntax, line: 2, .. }
 }
