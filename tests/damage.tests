@@ -186,6 +186,17 @@ test "a bad comment, tag or move costs its own game, and none before it" (seed: 
   }
 }
 
+test "a game isn't cut short at a move that's mistyped as a result" (seed: u64) {
+  typed = typed_collection(seed, 3)
+  for index, word in typed.words {
+    rest = typed.words[index + 1..].filter(it => it.games_before == word.games_before)
+    if not is_move(word) or rest.all(is_comment) { continue }
+
+    (before, after) = (typed.text[..word.start], typed.text[word.start + word.text.size..])
+    expect games_before_refusal("{before}1-1{after}") == word.games_before
+  }
+}
+
 fn expect_read_or_refused(text: [u8]) {
   _ = read_game(text) catch problem { expect problem.line >= 1 and problem.column >= 1 }
   found = refusal(text) else return
