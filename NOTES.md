@@ -40,8 +40,10 @@
   can end a game. A tag that contradicts the final result is refused, but `*` contradicts nothing.
   Any other tag, such as "4-6" or "½-½", is kept, and not compared.
 - In a collection, a game ends at its result or at the tag after its moves. The next begins with a
-  tag or `1.`. A comment on the result's line stays with its game, and one on a later line goes
-  with the next game, if there is one. Reading stops at the first game that's refused.
+  tag or `1.`, and not `1...`. Anything else after a result, apart from comments, refuses the game
+  before it, since that result may be a mistyped move. Reading stops at the first game that's refused.
+- A comment on the result's line stays with its game, and one on a later line goes with the next
+  game, if there is one. A game with no result takes every comment up to the next tag.
 - A refusal points to the start of the token at fault, or to the bracket of a variation that isn't
   closed. A line ends at LF, CR LF or CR. A column counts characters, even a byte order mark.
 - Lines are filled to 80 bytes, but a comment or a move with its brackets is never split.

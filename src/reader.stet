@@ -134,7 +134,7 @@ fn Replay.read_moves(edit self, edit scanner: Scanner) {
     decreases scanner.left()
 
     match scanner.next_token() {
-      :number(number) => @check_number(number, scanner)
+      :number(number) | :reply_number(number) => @check_number(number, scanner)
       :move(written) => @play(written, scanner)
       :mark(mark) => @add_mark(mark, scanner)
       :comment(comment) => @add_comment(comment)

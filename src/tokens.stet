@@ -36,6 +36,8 @@ pub fn parse_outcome(text: Str) -> Outcome? {
 pub type Token =
   | tag(Tag)
   | number(Int)
+  // A number with several dots, as in 12... before Black's move.
+  | reply_number(Int)
   | move(Notation)
   | mark(Text)
   | comment(Text)
@@ -156,8 +158,11 @@ fn Scanner.read_numeric(edit self) -> Token {
   if @eat("1/2") { return @read_draw_in_halves() }
   first = @eat_digits()
   @skip_blanks()
-  if @eat_dots() {
-    return :number(first.to_int() else fail @problem(:wrong_number, "this number is too large"))
+  if @eat("…") { return :reply_number(@move_number(first)) }
+  if @eat(".") {
+    number = @move_number(first)
+    @skip_blanks()
+    return if @eat_dots() { :reply_number(number) } else { :number(number) }
   }
 
   if @eat_dash() { return @read_plain_move_or_outcome(first) }
@@ -208,6 +213,10 @@ fn Scanner.read_capture(edit self, first: [u8]) -> Notation {
 
     via.push(stop)
   }
+}
+
+fn Scanner.move_number(self, number: [u8]) -> Int {
+  number.to_int() else fail @problem(:wrong_number, "this number is too large")
 }
 
 fn Scanner.square(self, number: [u8]) -> Square {

@@ -8,7 +8,8 @@ fn scan(text: [u8]) -> List<Token> {
 }
 
 test "a move's number may have any dots after it" {
-  expect scan(each("12.", "12...", "12. ...", "12 …")) == [:number(12)]
+  expect scan(each("12.", "12 . ")) == [:number(12)]
+  expect scan(each("12...", "12. ...", "12 …", "12.…")) == [:reply_number(12)]
 }
 
 test "a move may be typed in several ways" {
