@@ -18,6 +18,10 @@ test "marks and comments keep their places" {
   expect read_game("! 1. 32-28") fails Problem { reason: :syntax, .. }
 }
 
+test "a double mark in brackets isn't taken for a variation" {
+  expect read_game("1. 32-28 (!?)").all_items() == [:ply(0), :mark("(!?)")]
+}
+
 test "a mark after a move's number isn't given to the move before" {
   text = "1. 32-28 19-23 2. " + each("?? *", "! 28x19", "\{illisible} ?", "(18-22) ?")
   expect read_game(text) fails Problem { reason: :syntax, .. }
