@@ -56,6 +56,18 @@ test "any comment or tag value is kept" (comment: Text, value: Text) {
   expect second.tag("White") == name and second.all_items() == [:comment(kept), :ply(0)]
 }
 
+type Judgment = good | bad
+
+test "any run of ! and ? is one mark, in brackets or not" (first: Judgment, rest: List<Judgment>) {
+  run = ([first] + rest).map(judgment => if judgment == :good { "!" } else { "?" }).join("")
+  for mark in ["{run}", "({run})"] {
+    replayed = read_game("32-28 {mark} (31-27{mark})")
+    expect replayed.all_items()
+      == [:ply(0), :mark(mark), :variation_start, :ply(1), :mark(mark), :variation_end]
+    expect read_game(write_game(replayed, :when_needed)) == replayed
+  }
+}
+
 // Each side's points, as in draughts and as in chess.
 table Points | white: Str | black: Str | outcome: Outcome {
   win        | "2"        | "0"        | :white_won
