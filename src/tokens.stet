@@ -143,12 +143,19 @@ fn Scanner.read_symbolic(edit self) -> Token {
   if @eat("$") { return :mark(@read_glyph()) }
   if @eat_comment() is some(comment) { return :comment(@decode(comment)) }
   if @eat("[") { return :tag(@read_tag()) }
-  if @eat("(!)") { return :mark("(!)") }
-  if @eat("(?)") { return :mark("(?)") }
-  if @eat("(") { return :open }
+  if @eat("(") { return @read_open_or_mark() }
   if @eat(")") { return :close }
   if @eat("*") { return :outcome(:unknown) }
   fail @problem(:syntax, "expected a move, a comment or a variation")
+}
+
+// A bracket opens a variation, unless it's part of a mark such as (!?).
+fn Scanner.read_open_or_mark(edit self) -> Token {
+  claim @goes_on_from(old self) and (fails or result is not :tag(_))
+
+  size = @run_size(judgments)
+  if size == 0 or @text.get(@at + size) != ')' { return :open }
+  :mark("(" + @eat_text(size + 1))
 }
 
 // Reads a move, a move's number or a result.
