@@ -144,6 +144,7 @@ pub fn Game.play(edit self, previous: Size?, depth: Size, written: Notation) -> 
   spec position = (old self).position_after(previous)
   claim (fails Refusal.illegal)
     == every move: Move { not notation.is_reading(position, written, move) }
+  claim (fails Refusal.ambiguous) == notation.is_ambiguous(position, written)
   claim if succeeds {
     result == old @plies.size
       and @plies.get(result) is some(ply)

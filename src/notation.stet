@@ -57,6 +57,17 @@ pub spec fn remove_the_same(position: Position, a: Move, b: Move) -> Bool {
   }
 }
 
+// What's written could stand for two legal moves that remove different pieces.
+pub spec fn is_ambiguous(position: Position, written: Notation) -> Bool {
+  any a: Move {
+    any b: Move {
+      is_reading(position, written, a)
+        and is_reading(position, written, b)
+        and not remove_the_same(position, a, b)
+    }
+  }
+}
+
 // Returns the legal move that was meant. If several routes have its effect, it returns the first of
 // them whichever was typed, so that the same game always gives the same clean score.
 pub fn resolve(position: Position, written: Notation) -> Move fails Refusal {
@@ -71,13 +82,7 @@ pub fn resolve(position: Position, written: Notation) -> Move fails Refusal {
   }
 
   claim (fails Refusal.illegal) == every move: Move { not is_reading(position, written, move) }
-  claim (fails Refusal.ambiguous) == any a: Move {
-    any b: Move {
-      is_reading(position, written, a)
-        and is_reading(position, written, b)
-        and not remove_the_same(position, a, b)
-    }
-  }
+  claim (fails Refusal.ambiguous) == is_ambiguous(position, written)
 
   legal = legal_moves(position)
   meant = legal.first_where(move => fits(position, move, written)) else fail :illegal

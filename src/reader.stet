@@ -160,6 +160,17 @@ fn Replay.check_number(edit self, number: Int, scanner: Scanner) {
 }
 
 fn Replay.play(edit self, written: Notation, scanner: Scanner) {
+  // A clear, legal move is added to the game, and any other refuses the score.
+  spec before = (old self).game.position_after(old @latest)
+  claim succeeds
+    == (not notation.is_ambiguous(before, written)
+      and any move: Move { notation.is_reading(before, written, move) })
+  claim if succeeds {
+    @game.all_plies().get((old self).game.all_plies().size) is some(ply) and every move: Move {
+      if notation.is_reading(before, written, move) { rules.leads_to(before, move, ply.after) }
+    }
+  }
+
   @latest = @game.play(@latest, @branches.size, written) catch refusal {
     position = @game.position_after(@latest)
     fail match refusal {
