@@ -72,6 +72,15 @@ pub type Game {
     line.has_moved and is_among(line, @plies)
   }
   claim is_among(lines.nesting_after(@items).line, @plies)
+  // The number goes up by one after each of Black's moves, in a variation too.
+  claim every ply in @plies {
+    if ply.previous is some(previous) {
+      answered = @plies[previous]
+      ply.number - answered.number == if answered.before.turn == :black { 1 } else { 0 }
+    } else {
+      ply.number == @first_number
+    }
+  }
   claim every index, ply in @plies { ply.number <= @first_number + index }
 
 // The plies agree with what the line says of its latest move.

@@ -62,6 +62,7 @@ fn Replay.play_again(edit self, original: Game, index: Size, is_in_full: Bool, s
     notation.notate(ply.before, ply.move)
   }
 
+  prove rules.leads_to(ply.before, ply.move, ply.after)
   prove @game.position_after(@latest) == ply.before
   prove notation.is_reading(ply.before, written, ply.move)
   prove every move: Move {
@@ -73,18 +74,11 @@ fn Replay.play_again(edit self, original: Game, index: Size, is_in_full: Bool, s
   @play(written, scanner)
 
   spec again = @game.all_plies()[index]
-  proof same_play_same_position(ply.before, ply.move, ply.after, again.move, again.after)
+  proof leads_to_one_position(ply.before, ply.move, ply.after, again.after)
 }
 
-proof fn same_play_same_position(
-  before: Position,
-  a: Move,
-  after_a: Position,
-  b: Move,
-  after_b: Position,
-) {
-  require rules.leads_to(before, a, after_a), rules.leads_to(before, b, after_b)
-  require a.from == b.from, a.to == b.to, notation.remove_the_same(before, a, b)
+proof fn leads_to_one_position(before: Position, move: Move, after_a: Position, after_b: Position) {
+  require rules.leads_to(before, move, after_a), rules.leads_to(before, move, after_b)
   claim after_a == after_b
 
   prove every square: Square { after_a.piece_on(square) == after_b.piece_on(square) }

@@ -166,9 +166,11 @@ fn Replay.play(edit self, written: Notation, scanner: Scanner) {
     == (not notation.is_ambiguous(before, written)
       and any move: Move { notation.is_reading(before, written, move) })
   claim if succeeds {
-    @game.all_plies().get((old self).game.all_plies().size) is some(ply) and every move: Move {
-      if notation.is_reading(before, written, move) { rules.leads_to(before, move, ply.after) }
-    }
+    @game.all_plies().get((old self).game.all_plies().size) is some(ply)
+      and ply.before == before
+      and every move: Move {
+        if notation.is_reading(before, written, move) { rules.leads_to(before, move, ply.after) }
+      }
   }
 
   @latest = @game.play(@latest, @branches.size, written) catch refusal {
