@@ -9,6 +9,7 @@ import ./src/fen
 import ./src/game { Game }
 import ./src/problem { Problem }
 import ./src/reader
+import ./src/tokens
 import ./src/writer { Routes }
 
 // Reads a text that holds one game. Free the game, or else the problem, when you're done with it.
@@ -32,6 +33,9 @@ export fn read_next_game(text: [u8], edit offset: Size) -> Game? fails Problem {
   } else {
     offset == old offset
   }
+
+  // And it doesn't end while a tag, a move or a comment is left to read.
+  claim if succeeds and result is none { tokens.has_nothing_to_read(text, offset, text.size) }
 
   reader.read_next_game(text, edit offset)
 }

@@ -25,6 +25,7 @@ pub fn read_game(text: [u8]) -> Game fails Problem {
 pub fn read_next_game(text: [u8], edit offset: Size) -> Game? fails Problem {
   require offset <= text.size
   claim if succeeds and result is some(replayed) { replayed.nesting().outer.is_empty() }
+  claim if succeeds and result is none { tokens.has_nothing_to_read(text, offset, text.size) }
 
   var scanner = Scanner.new(text, offset)
   if scanner.peek_byte() is none { return none }

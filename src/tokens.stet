@@ -61,6 +61,11 @@ pub spec fn Scanner.goes_on_from(self, earlier: Scanner) -> Bool {
   @text == earlier.text and @at >= earlier.at
 }
 
+// These bytes hold no tag, move or comment, since each of those has a digit or its own symbol.
+pub spec fn has_nothing_to_read(text: [u8], from: Size, to: Size) -> Bool {
+  every at in from..to { text.get(at) is not some('0'..='9' | '[' | '{' | '%' | ';') }
+}
+
 // There's no blank or dot to skip.
 spec fn Scanner.is_at_token(self) -> Bool {
   rest = @text[@at..]
@@ -94,10 +99,12 @@ pub fn Scanner.is_at_line_end(self) -> Bool {
 pub fn Scanner.peek_byte(edit self) -> u8? {
   claim @goes_on_from(old self) and result == @text.get(@at) and @is_at_token()
   claim if (old self).is_at_token() { @at == old @at }
+  claim has_nothing_to_read(@text, old @at, @at)
 
   @skip_blanks()
   while @eat_dots() {
     decreases @left()
+    invariant has_nothing_to_read(@text, old @at, @at)
 
     @skip_blanks()
   }
@@ -293,9 +300,11 @@ fn Scanner.decode(self, bytes: [u8]) -> Text {
 // Word processors add byte order marks, and French ones put a no-break space before ! and ?.
 fn Scanner.skip_blanks(edit self) {
   claim @goes_on_from(old self)
+  claim has_nothing_to_read(@text, old @at, @at)
 
   loop {
     decreases @left()
+    invariant has_nothing_to_read(@text, old @at, @at)
 
     @at = @text.skip(@at, blanks)
     if not (@eat("\u{a0}") or @eat("\u{202f}") or @eat("\u{feff}")) { return }
