@@ -40,6 +40,25 @@ test "a king's stop on a straight line is written just behind its victim" {
   expect cleaned(forked, "47x33x24x13x36") == "47x38x24x13x36"
 }
 
+test "wherever a king goes straight on, its stop is just behind a victim" {
+  var rng = random.new(6), straight_stops = 0
+  for _ in 0..1000 {
+    start = samples.hunting_ground(edit rng)
+    for move in legal_moves(start) {
+      kept = resolve(start, in_full(start, move))
+      route = [kept.from] + kept.via + [kept.to]
+      for at in 1..route.size - 1 {
+        if not board.has(board.between(route[at - 1], route[at + 1]), route[at]) { continue }
+        jumped = board.between(route[at - 1], route[at]) & captured(start, kept)
+        expect board.members(jumped).any(victim => board.between(victim, route[at]) == 0)
+        straight_stops += 1
+      }
+    }
+  }
+
+  expect straight_stops > 100
+}
+
 test "routes that remove the same pieces are one move" {
   expect cleaned(ring, each("32x32", "32x21x12x23x32", "32x23x12x21x32")) == "32x32"
 }

@@ -89,6 +89,17 @@ test "a game from a set-up position may begin at any number, with either side" {
   expect read_game(setup + text) fails Problem { reason: :wrong_number, .. }
 }
 
+test "two different first numbers are refused" {
+  expect read_game(`[FEN "B:W32:B19"] 40. 41... 19-23`) fails Problem { reason: :wrong_number, .. }
+}
+
+test "a GameType has to be 20, and not only begin with it" {
+  expect read_game(each(`[GameType "200"]`, `[GameType "2,0"]`)) fails Problem {
+    reason: :bad_tag,
+    ..,
+  }
+}
+
 test "an ambiguous capture is refused" {
   expect read_game(`[FEN "W:WK47:B14,19,29,31,42"] 1. 47x36`) fails Problem {
     reason: :ambiguous_move,

@@ -47,7 +47,7 @@ test "what isn't a token is refused" {
 }
 
 test "a malformed tag is refused" {
-  text = each("[", `["a"]`, "[A]", `[A "b]`, `[A "b"`, "[A \"b\nc\"]")
+  text = each("[", `["a"]`, "[A]", `[A "b]`, `[A "b"`, "[A \"b\nc\"]", "[A \"b\rc\"]")
   expect scan(text) fails Problem { reason: :syntax, .. }
 }
 

@@ -36,3 +36,9 @@ test "a line comment that holds a brace stays a line comment" {
 }
 
 test "two marks aren't run together" { expect clean("32-28 ! ?") == "1. 32-28! ? *\n" }
+
+test "a line takes the next word just if it's then within 80 bytes" {
+  comment = "\{" + "a".repeat(each(60..80)) + "}"
+  gap = if "1. 32-28 {comment}".size <= 80 { " " } else { "\n" }
+  expect clean("32-28 {comment}").starts_with("1. 32-28{gap}{comment}")
+}
