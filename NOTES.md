@@ -1,6 +1,19 @@
 # Notes
 
 ## Open questions
+- **Should every game have to end with a result?** It needn't today, so a file that's cut off can
+  read as a good, shorter game, even inside a move: `40x18x4` cut to `40x1` may be another legal
+  capture. If it has a Result tag, the clean score ends with that result and looks complete.
+  Requiring a result or `*` would catch this, but would refuse scores that are typed without one.
+- **Should a `{` inside a comment be refused?** It's kept today, so a comment whose `}` was forgotten
+  runs on to the next `}`, and swallows any moves or games between. That's only noticed if what
+  follows doesn't fit. Refusing it would catch the slip, but also a brace that was meant.
+- **Should a blank line separate games?** It doesn't today. So a Result tag that's typed after the
+  moves goes to the next game, and a game with only tags and no final result merges with the next,
+  unless they share a tag. Using blank lines would break up games that have one among their tags.
+- **Should the route that was typed be kept?** Where several routes remove the same pieces, the
+  library picks one, so `32x23x12x21x32` is expanded as `32x21x12x23x32`. The positions are the same.
+  Keeping it would show which way the piece went, but one game could then have two clean scores.
 - **Which notation?** SPEC.md names none. The library uses Portable Draughts Notation (PDN), which
   other draughts programs read, with the squares numbered 1 to 50 and White moving first.
 - **What if a short capture fits two routes that remove different pieces?** It's refused, and the
@@ -24,7 +37,7 @@
 - A capture typed with `-`, or a plain move typed with `x`, is refused, since it suggests that an
   earlier move was mistyped. `X`, `×`, `–`, `…`, no-break spaces and byte order marks are accepted.
 - A wrong move number is refused. A game begins at 1, unless it has a FEN tag, when its first move
-  may have any number from 1 to 4,294,967,295.
+  may have any number from 1 to 4,294,967,295. A number that no move follows is dropped.
 - A variation needs a move of its own, and can't hold a result.
 - A mark has to follow a move, with only marks, comments and that move's variations between them.
   So `2. ??` is refused. A comment between a number and its move is written before the number.
@@ -33,7 +46,7 @@
 - A comment's text is kept exactly. It's written in braces, unless it holds a `}`. Comments among
   the tags or after the result are written just inside the moves.
 - Tags are kept as typed and in order, and their names are case-sensitive. A repeated tag is
-  refused, and so is a GameType other than 20.
+  refused, and so is a GameType other than 20. What follows a comma in a GameType is ignored.
 - A FEN is refused if it names a square twice or has an uncrowned man on its far row. It may have
   any number of pieces.
 - Results are written in draughts points, in the Result tag too, which may be typed in any form that
@@ -41,9 +54,10 @@
   Any other tag, such as "4-6" or "½-½", is kept, and not compared.
 - In a collection, a game ends at its result or at the tag after its moves. The next begins with a
   tag or `1.`, and not `1...`. Anything else after a result, apart from comments, refuses the game
-  before it, since that result may be a mistyped move. Reading stops at the first game that's refused.
+  before it, since that result may be a mistyped move. Reading stops at the first refusal.
 - A comment on the result's line stays with its game, and one on a later line goes with the next
   game, if there is one. A game with no result takes every comment up to the next tag.
 - A refusal points to the start of the token at fault, or to the bracket of a variation that isn't
   closed. A line ends at LF, CR LF or CR. A column counts characters, even a byte order mark.
-- Lines are filled to 80 bytes, but a comment or a move with its brackets is never split.
+- Lines are filled to 80 bytes, but a comment or a move with its brackets is never split. A comment of
+  several lines counts as one long word.

@@ -68,7 +68,8 @@ its variations go.
 | Variations, in place of the move before | `1. 32-28 (1. 33-29 19-23) 1... 18-23` |
 | Results | `2-0` `1-1` `0-2` `0-0` `*`, or as in chess `1-0` `1/2-1/2` `0-1` |
 
-[NOTES.md](NOTES.md) has the finer rules.
+A result is optional, so a file that's cut off can read as a shorter game. Check that a file is
+whole before you read it. [NOTES.md](NOTES.md) has the finer rules.
 
 ## What's proved and what's tested
 The proofs judge the code by three statements that never run: [the rules](src/rules.stet) in rows
@@ -83,9 +84,11 @@ Proved, for every position and every game:
 - A move removes just the pieces that it jumps, crowns a man just when it stops on the far row,
   touches nothing else, and passes the turn.
 - Every move in a game is legal in the position reached. A variation starts from the position before
-  the move that it replaces, and the outer line then goes on from that move.
+  the move that it replaces, and the outer line then goes on from that move. The moves' numbers go
+  up by one after each of Black's moves.
 - A move's squares are refused as illegal just when no legal move fits them, and as ambiguous just
-  when two fit that remove different pieces. That covers partial routes.
+  when two fit that remove different pieces. That covers partial routes. Given those squares, the
+  replay fails in just those two cases, and otherwise adds that move to the game.
 - Apart from its spaces and line breaks, a written score is the game's tags, then its moves, marks,
   comments and brackets in order, then its result. With `when_needed`, a capture has its route just
   when another legal move in its own position has the same endpoints and removes different pieces.
@@ -93,15 +96,17 @@ Proved, for every position and every game:
 - When a game's moves, abbreviated that way or in full, are replayed with its brackets, none is
   refused and every position comes back, in the variations too.
 - Reading any bytes, and writing any game, ends without a panic, given enough memory and stack. Each
-  game that's read from a collection moves the offset on, and a refusal leaves it alone.
+  game that's read from a collection moves the offset on, and a refusal leaves it alone. It says that
+  there are no more games only if no tag, move or comment comes after the offset.
 
 **The proofs don't cover turning text into moves, brackets, comments and tags, nor where the writer
 puts spaces and line breaks.** So the round trip of a whole text is tested and not proved, on
 generated games and collections with nested variations.
 
 Also only tested:
-- FENs, move numbers and results, that reading keeps every tag, mark and comment, and which game of
-  a collection gets each.
+- FENs, results and the check of a typed move number.
+- That reading keeps every tag, mark and comment, which move gets a mark, and where each game of a
+  collection ends.
 - A refusal's reason, line, column and message. The place is checked on generated scores that are
   cut off at every token and inside it, or have a stray token, an illegal move or damaged bytes.
 - Which route is written when several remove the same pieces.
