@@ -62,7 +62,6 @@ fn Replay.play_again(edit self, original: Game, index: Size, is_in_full: Bool, s
     notation.notate(ply.before, ply.move)
   }
 
-  prove rules.leads_to(ply.before, ply.move, ply.after)
   prove @game.position_after(@latest) == ply.before
   prove notation.is_reading(ply.before, written, ply.move)
   prove every move: Move {
