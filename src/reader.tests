@@ -193,3 +193,14 @@ test "Black's first move isn't taken for the start of another game" {
 test "a second game isn't dropped when one was expected" {
   expect read_game("1. 32-28 *\n1. 31-27 *") fails Problem { reason: :syntax, line: 2, .. }
 }
+
+test "a comment whose closing brace was forgotten doesn't swallow the next game" {
+  text = "[White \"A\"]\n1. 32-28 \{good 19-23 2-0\n\n[White \"B\"]\n1. 33-28 18-23 \{on time} 0-2"
+  var offset: Size = 0
+  expect read_next_game(text, edit offset) fails Problem {
+    reason: :syntax,
+    line: 2,
+    column: 10,
+    ..,
+  }
+}
