@@ -186,6 +186,21 @@ test "a bad comment, tag or move costs its own game, and none before it" (seed: 
   }
 }
 
+test "a comment that runs on to a \{ is refused at its own, and costs no earlier game" (seed: u64) {
+  typed = typed_collection(seed, 4)
+
+  // The last game is only there to be swallowed.
+  for word in typed.words.filter(it => it.text.starts_with("\{") and it.games_before < 3) {
+    end = word.start + word.text.size
+    rest = typed.text[end..] + "\{fin}"
+    if rest.bytes.first_where(byte => byte is '{' | '}') == '}' { continue }
+
+    text = typed.text[..end - 1] + rest
+    expect refused_at(text) == place(text, word.start)
+    expect games_before_refusal(text) == word.games_before
+  }
+}
+
 test "a game isn't cut short at a move that's mistyped as a result" (seed: u64) {
   typed = typed_collection(seed, 3)
   for index, word in typed.words {
