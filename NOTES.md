@@ -5,9 +5,6 @@
   read as a good, shorter game, even inside a move: `40x18x4` cut to `40x1` may be another legal
   capture. If it has a Result tag, the clean score ends with that result and looks complete.
   Requiring a result or `*` would catch this, but would refuse scores that are typed without one.
-- **Should a `{` inside a comment be refused?** It's kept today, so a comment whose `}` was forgotten
-  runs on to the next `}`, and swallows any moves or games between. That's only noticed if what
-  follows doesn't fit. Refusing it would catch the slip, but also a brace that was meant.
 - **Should a blank line separate games?** It doesn't today. So a Result tag that's typed after the
   moves goes to the next game, and a game with only tags and no final result merges with the next,
   unless they share a tag. Using blank lines would break up games that have one among their tags.
@@ -43,8 +40,8 @@
   So `2. ??` is refused. A comment between a number and its move is written before the number.
 - A game needs a tag or a move.
 - Comments and tags have to be UTF-8. Convert an older file first.
-- A comment's text is kept exactly. It's written in braces, unless it holds a `}`. Comments among
-  the tags or after the result are written just inside the moves.
+- A comment's text is kept exactly. It's written in braces, unless it holds a brace, when it
+  gets a `%` line. Comments among the tags or after the result are written just inside the moves.
 - Tags are kept as typed and in order, and their names are case-sensitive. A repeated tag is
   refused, and so is a GameType other than 20. What follows a comma in a GameType is ignored.
 - A FEN is refused if it names a square twice or has an uncrowned man on its far row. It may have
@@ -56,7 +53,9 @@
   tag or `1.`, and not `1...`. Anything else after a result, apart from comments, refuses the game
   before it, since that result may be a mistyped move. Reading stops at the first refusal.
 - A comment on the result's line stays with its game, and one on a later line goes with the next
-  game, if there is one. A game with no result takes every comment up to the next tag.
+  game, if there is one. A game with no result takes every comment up to the next tag. A comment
+  that's refused for a `{` may have swallowed the start of a game, so on a later line than the
+  result it always counts as the next game's.
 - A refusal points to the start of the token at fault, or to the bracket of a variation that isn't
   closed. A line ends at LF, CR LF or CR. A column counts characters, even a byte order mark.
 - Lines are filled to 80 bytes, but a comment or a move with its brackets is never split. A comment of

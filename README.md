@@ -64,7 +64,7 @@ its variations go.
 | Moves | `32-28` `01-07` `32 - 28` |
 | Captures, with any of their stops in order | `47x36` `47x24x36` `47x38x24x13x36` |
 | Marks | `!` `?!` `(!)` `(?!)` `$14` |
-| Comments | `{like this}`, or from `%` or `;` to the end of the line |
+| Comments | `{like this}`, with no `{` inside, or from `%` or `;` to the end of the line |
 | Variations, in place of the move before | `1. 32-28 (1. 33-29 19-23) 1... 18-23` |
 | Results | `2-0` `1-1` `0-2` `0-0` `*`, or as in chess `1-0` `1/2-1/2` `0-1` |
 

@@ -49,11 +49,19 @@ test "each game of a collection keeps its own tags, comments and result" (seed: 
 }
 
 test "any comment or tag value is kept" (comment: Text, value: Text) {
-  (kept, name) = (comment.replace("}", ""), value.replace("\n", "").replace("\r", ""))
+  kept = comment.replace("\{", "").replace("}", "")
+  name = value.replace("\n", "").replace("\r", "")
   escaped = name.replace(`\`, `\\`).replace(`"`, `\"`)
   first = read_game("[White \"{escaped}\"] \{{kept}} 32-28")
   second = read_game(write_game(first, :when_needed))
   expect second.tag("White") == name and second.all_items() == [:comment(kept), :ply(0)]
+}
+
+test "any line comment is kept, whatever braces it holds" (before: Text, after: Text) {
+  kept = (before + each("", "\{", "}", "\{}", "}\{") + after).replace("\n", "").replace("\r", "")
+  first = read_game("32-28 " + each("%", ";") + "{kept}\n19-23")
+  expect first.all_items() == [:ply(0), :comment(kept), :ply(1)]
+  expect read_game(write_game(first, :when_needed)) == first
 }
 
 type Judgment = good | bad
@@ -127,6 +135,7 @@ const fragments: List<Text> = [
   "$1",
   "\{a}",
   "%}",
+  ";\{",
   "\n",
   " ",
   "*",

@@ -92,12 +92,12 @@ fn read_afterword(edit scanner: Scanner, edit replayed: Game) {
 }
 
 // Returns whether a game begins after any comments. What they hold may be that game's fault, so it
-// isn't judged here.
+// isn't judged here. A runaway comment may have swallowed the start of a game, so it counts as one.
 fn is_before_game(scanner: Scanner) -> Bool {
   var ahead = scanner
   {
     ahead.skip_comments()
-    ahead.peek_byte() == '[' or ahead.next_token() is :number(1)
+    ahead.peek_byte() == '[' or ahead.is_at_runaway_comment() or ahead.next_token() is :number(1)
   } catch _ {
     false
   }

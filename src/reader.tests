@@ -204,3 +204,14 @@ test "a comment whose closing brace was forgotten doesn't swallow the next game"
     ..,
   }
 }
+
+test "a runaway comment on a line after the result is blamed on the next game" {
+  text = "1. 32-28 *\n\{Round 2" + each("\n[A \"b\"] 1. 31-27 * \{fin}", " \{a}", " \{")
+  var offset: Size = 0
+  expect read_next_game(text, edit offset) is not none
+  expect read_next_game(text, edit offset) fails Problem { line: 2, column: 1, .. }
+  expect read_game(text) fails Problem {
+    message: "this comment isn't closed before the next \{",
+    ..,
+  }
+}

@@ -35,7 +35,11 @@ pub spec fn of_item(item: Item, is_after_move: Bool, plies: [Ply], routes: Route
       []
     }
     :mark(mark) => mark
-    :comment(comment) => if comment.bytes.has('}') { "%" + comment } else { "\{" + comment + "}" }
+    :comment(comment) => if comment.bytes.has('{') or comment.bytes.has('}') {
+      "%" + comment
+    } else {
+      "\{" + comment + "}"
+    }
     :variation_start => "("
     :variation_end => ")"
   }

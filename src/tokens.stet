@@ -85,6 +85,7 @@ pub fn Scanner.problem(self, reason: Reason, take message: Text) -> Problem {
 const digits = ascii_set("0123456789")
 const blanks = ascii_set(" \t\r\n")
 const line_ends = ascii_set("\r\n")
+const braces = ascii_set("\{}")
 const judgments = ascii_set("!?")
 const name_bytes = ascii_set_where(c => c is 'A'..='Z' | 'a'..='z' | '0'..='9' | '_')
 
@@ -135,11 +136,18 @@ pub fn Scanner.next_comment(edit self) -> Text? {
   @decode(comment)
 }
 
-// Moves past any comments, whatever their encoding.
+// Moves past any comments, whatever their encoding, but stops at a runaway one.
 pub fn Scanner.skip_comments(edit self) {
-  while @peek_byte() is not none and @eat_comment() is not none {
+  while @peek_byte() is not none and not @is_at_runaway_comment() and @eat_comment() is not none {
     decreases @left()
   }
+}
+
+// Returns whether a comment begins here that meets another { before any }. Its own } was probably
+// forgotten, so reading on to the next one would swallow moves, or whole games.
+pub fn Scanner.is_at_runaway_comment(self) -> Bool {
+  rest = @text[@at..].strip_prefix("\{") else return false
+  rest.find_in(braces) is some(size) and rest.get(size) == '{'
 }
 
 // Reads a token that begins with a symbol.
@@ -251,6 +259,10 @@ fn Scanner.eat_comment(edit self) -> [u8]? {
 
   if @eat("%") or @eat(";") {
     return @eat_bytes(@text[@at..].find_in(line_ends) else (@text.size - @at))
+  }
+
+  if @is_at_runaway_comment() {
+    fail @problem(:syntax, "this comment isn't closed before the next \{")
   }
 
   if not @eat("\{") { return none }

@@ -184,7 +184,7 @@ fn Typist.type_marks(edit self) {
 fn Typist.type_comments(edit self, chance: F64) {
   while @rng.chance(chance) {
     comment = @pick(["", "très fort", " 2. 32-28 (*) ", "two\r\nlines", "a } b", "% [A \{"])
-    if comment.has('}') {
+    if comment.has('{') or comment.has('}') {
       @type_token(";{comment}")
       @text.add("\n")
     } else {

@@ -58,8 +58,8 @@ fn add_items(edit page: Page, game: Game, routes: Routes) {
         page.attach(mark)
       :mark(mark) => page.add_word(mark)
 
-      // Braces can't hold a closing brace, so this one was typed as a line comment.
-      :comment(comment) if comment.has('}') => page.add_line("%{comment}")
+      // Braces can't hold a brace, so this one was typed as a line comment.
+      :comment(comment) if comment.has('{') or comment.has('}') => page.add_line("%{comment}")
       :comment(comment) => page.add_word("\{{comment}}")
       :variation_start => page.add_word("(")
       :variation_end => page.attach(")")

@@ -33,6 +33,7 @@ test "tags get a line each, with their escapes" {
 
 test "a line comment that holds a brace stays a line comment" {
   expect clean("32-28 (31-27 ;a} b\n)") == "1. 32-28 (1. 31-27\n%a} b\n) *\n"
+  expect clean("1. 32-28 ; see \{note\n19-23 *") == "1. 32-28\n% see \{note\n1... 19-23 *\n"
 }
 
 test "two marks aren't run together" { expect clean("32-28 ! ?") == "1. 32-28! ? *\n" }
