@@ -215,3 +215,9 @@ test "a runaway comment on a line after the result is blamed on the next game" {
     ..,
   }
 }
+
+test "a text that stops before the result that its tag promises is refused at that tag" {
+  cut = "[Result \"2-0\"]\n1. 32-28 19-23 2. 28x19"
+  expect read_game(cut + each("", "\n")) fails Problem { line: 1, column: 1, .. }
+  expect read_game(cut + each(" 2-0", " *")).outcome() == :white_won
+}
