@@ -6,6 +6,7 @@ import /src/board { Position }
 import /src/model
 import /src/problem { Problem, Reason }
 import /src/typist { Typist, Word, contents }
+import /src/writer { Routes }
 
 // Returns the line and column of an offset, as an editor would show them.
 fn place(text: [u8], offset: Int) -> (Int, Int) {
@@ -111,6 +112,25 @@ test "a cut can leave another legal move" {
 
   setup = `[FEN "W:WK3,K15:BK4,9,16,21,23,27-29,31-33,K34,35,40,43,45,K49"] `
   expect refusal(setup + each("3x25x39x48x26x8", "3x25x3")) is none
+}
+
+// Cuts a clean score at each byte from the end of its Result tag to the end of its final result.
+fn expect_each_cut_is_refused(score: Str) {
+  earlier = "1. 32-28 *\n"
+  tag = score.find_bytes("[Result ") else panic("it has a Result tag")
+  for size in tag + `[Result "2-0"]`.size..score.trim_end().size {
+    cut = score.bytes[..size]
+    expect read_game(cut) fails Problem { .. }
+    expect games_before_refusal(concat([earlier, cut])) == 1
+  }
+
+  expect refusal(earlier + score) is none
+}
+
+test "a clean score that's cut off after its finished Result tag is refused" (seed: u64) {
+  var finished = read_game(`[Event "a"] [Result "*"]` + typed_collection(seed, 1).text)
+  if finished.outcome() == :unknown { finished.settle(:drawn) }
+  expect_each_cut_is_refused(write_game(finished, each(Routes.all)))
 }
 
 // Each is refused wherever a token could begin.
