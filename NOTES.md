@@ -1,10 +1,6 @@
 # Notes
 
 ## Open questions
-- **Should every game have to end with a result?** It needn't today, so a file that's cut off can
-  read as a good, shorter game, even inside a move: `40x18x4` cut to `40x1` may be another legal
-  capture. If it has a Result tag, the clean score ends with that result and looks complete.
-  Requiring a result or `*` would catch this, but would refuse scores that are typed without one.
 - **Should a blank line separate games?** It doesn't today. So a Result tag that's typed after the
   moves goes to the next game, and a game with only tags and no final result merges with the next,
   unless they share a tag. Using blank lines would break up games that have one among their tags.
@@ -26,6 +22,8 @@
 4. Reading a written score gives back every position, including those in variations.
 5. No comment, variation, tag or result is lost between reading and writing.
 6. No text, however damaged, crashes the archive program. It's refused with a line and a column.
+7. If a clean score with a finished result in its Result tag is cut off anywhere between that tag and
+   its final result, it's refused.
 
 ## Other rules
 - Routes with the same endpoints that remove the same pieces are one move, and the library picks
@@ -49,6 +47,11 @@
 - Results are written in draughts points, in the Result tag too, which may be typed in any form that
   can end a game. A tag that contradicts the final result is refused, but `*` contradicts nothing.
   Any other tag, such as "4-6" or "½-½", is kept, and not compared.
+- A game that's refused as cut off is refused at its Result tag, even if a variation is still open.
+  But a fault that's met before the end, such as half a move or half a comment, is refused first.
+- A king's `1-12` or `1-18` that's cut off reads `1-1`. So if a text's very last bytes are `1-1`, the
+  Result tag gives a draw and `1-12` is legal, it's refused as cut off, unless it's White's turn and
+  no move number comes before it. A line break after the result is enough to have it accepted.
 - In a collection, a game ends at its result or at the tag after its moves. The next begins with a
   tag or `1.`, and not `1...`. Anything else after a result, apart from comments, refuses the game
   before it, since that result may be a mistyped move. Reading stops at the first refusal.

@@ -68,8 +68,9 @@ its variations go.
 | Variations, in place of the move before | `1. 32-28 (1. 33-29 19-23) 1... 18-23` |
 | Results | `2-0` `1-1` `0-2` `0-0` `*`, or as in chess `1-0` `1/2-1/2` `0-1` |
 
-A result is optional, so a file that's cut off can read as a shorter game. Check that a file is
-whole before you read it. [NOTES.md](NOTES.md) has the finer rules.
+A final result is optional, with one exception. If the text ends in a game whose Result tag gives one
+of those results, other than `*`, that game needs its final result or `*`, since the text may be cut
+off. [NOTES.md](NOTES.md) has the finer rules.
 
 ## What's proved and what's tested
 The proofs judge the code by three statements that never run: [the rules](src/rules.stet) in rows

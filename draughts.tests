@@ -112,7 +112,8 @@ test "a result means the same in the tag and after the moves, however it's typed
   tagged = "[Result \"{spell(in_tag)}\"] 32-28 "
   outcome = in_tag.points.outcome
   clean = "[Result \"{outcome.points}\"]\n\n1. 32-28 {outcome.points}\n"
-  expect write_game(read_game(tagged), :when_needed) == clean
+  expect write_game(read_game(tagged + "*"), :when_needed) == clean
+  expect read_game(tagged) fails Problem { reason: :bad_tag, column: 1, .. }
   if at_end.points.outcome == outcome {
     expect write_game(read_game(tagged + spell(at_end)), :when_needed) == clean
   } else {

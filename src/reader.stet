@@ -53,6 +53,7 @@ fn read_header(edit scanner: Scanner) -> Replay {
   claim if succeeds { result.game.is_blank() or scanner.at > old scanner.at }
 
   var tags = Header.new(), comments = List<Text>()
+  var result_tag: Scanner? = none
   loop {
     decreases scanner.left()
 
@@ -63,10 +64,11 @@ fn read_header(edit scanner: Scanner) -> Replay {
       else => break
     }
 
+    if result_tag is none and tags.outcome != :unknown { result_tag = ahead }
     scanner = ahead
   }
 
-  var replay = Replay { takes_any_number: tags.setup is not none, game: Game(tags) }
+  var replay = Replay { takes_any_number: tags.setup is not none, result_tag, game: Game(tags) }
   for comment in take comments { replay.game.add_comment(comment) }
   replay
 }
@@ -108,6 +110,8 @@ type Replay {
   game: Game,
   // A game from a set-up position may begin at any number.
   takes_any_number: Bool,
+  // How the scanner stood at the Result tag, if that says that the game was finished.
+  result_tag: Scanner? = none,
   // The ply that the next move answers.
   latest: Size? = none,
   // Whether the line that's being read has a move of its own yet.
@@ -143,7 +147,7 @@ fn Replay.read_moves(edit self, edit scanner: Scanner) {
       :close => @close_variation(scanner)
       :outcome(outcome) => return @settle(outcome, scanner)
       :tag(_) => panic("the loop stops before a tag")
-      :end => return
+      :end => return @check_no_result_is_due()
     }
   }
 }
@@ -223,6 +227,24 @@ fn Replay.close_variation(edit self, scanner: Scanner) {
 
 fn Replay.settle(edit self, outcome: Outcome, scanner: Scanner) {
   @game.settle(outcome) catch bad { fail scanner.problem(:bad_tag, bad.message) }
+  if @is_at_cut_move(scanner) { @check_no_result_is_due() }
+}
+
+// Returns whether the result that was just read may be a king's 1-12 or 1-18, cut off as 1-1. A
+// king that can reach 18 can reach 12, and in a clean score White's move comes after its number.
+fn Replay.is_at_cut_move(self, scanner: Scanner) -> Bool {
+  if not scanner.ends_with_token("1-1") { return false }
+  position = @game.position_after(@latest)
+  written = Notation { from: 1, to: 12, is_capture: false }
+  (@awaits_move or position.turn == :black)
+    and moves.legal_moves(position).any(move => notation.fits(position, move, written))
+}
+
+// The text has ended without a final result. If the tags give one, the clean score would end with
+// it, and would look complete however many moves were lost.
+fn Replay.check_no_result_is_due(self) {
+  tag = @result_tag else return
+  fail tag.problem(:bad_tag, "the text may be cut off: this game needs its final result")
 }
 
 fn Replay.finish(take self, scanner: Scanner) -> Game {

@@ -96,6 +96,9 @@ pub fn Scanner.is_at_line_end(self) -> Bool {
   @text[@at..ahead.at].find_in(line_ends) is not none
 }
 
+// Returns whether the latest token is typed just so, and not a byte comes after it.
+pub fn Scanner.ends_with_token(self, typed: Str) -> Bool { @text[@start..] == typed.bytes }
+
 // Moves to the next token and returns its first byte, or none at the end of the text.
 pub fn Scanner.peek_byte(edit self) -> u8? {
   claim @goes_on_from(old self) and result == @text.get(@at) and @is_at_token()

@@ -133,6 +133,21 @@ test "a clean score that's cut off after its finished Result tag is refused" (se
   expect_each_cut_is_refused(write_game(finished, each(Routes.all)))
 }
 
+test "no move of a king on any square can be cut off so that it reads as the final result" {
+  (king, outcome) = (each(1..=50), each("2-0", "1-1", "0-2", "0-0"))
+  for (setup, opening) in [
+    ("W:WK{king}:B", ""),
+    ("B:W:BK{king}", ""),
+    ("W:W31:BK{king}", "31-26"),
+  ] {
+    start = "[FEN \"{setup}\"] [Result \"{outcome}\"] {opening}"
+    for to in 1..=50 {
+      finished = read_game("{start} {king}-{to} *") catch _ { continue }
+      expect_each_cut_is_refused(write_game(finished, :when_needed))
+    }
+  }
+}
+
 // Each is refused wherever a token could begin.
 const intruders: List<(List<u8>, Reason)> = [
   (copy "}".bytes, :syntax),
