@@ -258,3 +258,20 @@ test "a text may end in 1-1 where no clean score could go on with 1-12" {
 
   expect read_game(`[Result "1-1"] ` + moved).outcome() == :drawn
 }
+
+test "a Result tag that's typed after the moves doesn't go to the next game" {
+  text = "[White \"A\"]\n1. 32-28 19-23\n[Result \"2-0\"]\n\n[White \"B\"]\n1. 33-28 *"
+  var offset: Size = 0
+  first = read_next_game(text, edit offset) else panic("A's game comes first")
+  expect first.tag("White") == "A" and first.outcome() == :unknown
+  expect read_next_game(text, edit offset) fails Problem { line: 5, column: 1, .. }
+}
+
+test "a forfeit that has only tags doesn't merge with the next game" {
+  line_end = each("\n", "\r\n")
+  text = "[White \"A\"]\n[Result \"2-0\"]\n\n[Event \"B\"]\n1. 32-28 *"
+  expect read_all(text.replace("\n", line_end)) fails Problem { line: 4, column: 1, .. }
+
+  games = read_all(text.replace("\n\n", "\n2-0\n").replace("\n", line_end))
+  expect games.map(one => one.outcome()) == [:white_won, :unknown]
+}
