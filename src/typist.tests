@@ -47,7 +47,9 @@ fn Typist.pick(edit self, choices: [Str]) -> Text { choices[@rng.below(choices.s
 
 fn Typist.type_token(edit self, token: Str) {
   blank = @pick([" ", " ", "\r\n", "\t "])
-  @text.add(blank)
+
+  // After a line comment, another line break could leave a blank line among the tags.
+  @text.add(if @game.steps.is_empty() and @text.ends_with("\n") { " " } else { blank })
   @type_at_once(token)
 }
 

@@ -59,7 +59,7 @@ fn place_of_unfinished(text: [u8], words: [Word]) -> (Int, Int)? {
   }
 
   if brackets.last() is some(bracket) { return place(text, bracket) }
-  has_begun = words.any(word => word.text.starts_with("[") or is_move(word))
+  has_begun = words.any(word => is_tag(word) or is_move(word))
   if has_begun or words.is_empty() { none } else { place(text, text.size) }
 }
 
@@ -209,7 +209,7 @@ test "a bad comment, tag or move costs its own game, and none before it" (seed: 
   typed = typed_collection(seed, 3)
   for word in typed.words {
     (before, after) = (typed.text[..word.start], typed.text[word.start + word.text.size..])
-    spoiled: List<u8> = if is_comment(word) or word.text.starts_with("[") {
+    spoiled: List<u8> = if is_comment(word) or is_tag(word) {
       concat([word.text[..1], [0xe8], word.text[1..]])
     } else if is_move(word) {
       copy "28-29".bytes
@@ -233,6 +233,33 @@ test "a comment that runs on to a \{ is refused at its own, and costs no earlier
     text = typed.text[..end - 1] + rest
     expect refused_at(text) == place(text, word.start)
     expect games_before_refusal(text) == word.games_before
+  }
+}
+
+fn is_tag(word: Word) -> Bool { word.text.starts_with("[") }
+
+const blank_lines: List<Text> = [
+  "\n\n",
+  "\r\n\r\n",
+  "\r\r",
+  "\n\r",
+  "\n \t\n",
+  "\r\n\u{a0}\u{202f}\u{feff}\r\n",
+]
+
+test "a blank line is refused just if it's between two tags of a game, at the second" (seed: u64) {
+  typed = typed_collection(seed, 3)
+  for index, word in typed.words {
+    blank = blank_lines[index % blank_lines.size]
+    text = typed.text[..word.start] + blank + typed.text[word.start..]
+    earlier = typed.words[..index].last_where(is_tag)?.games_before
+    later = typed.words[index..].first_where(is_tag)
+    if later is some(tag) and tag.games_before == earlier {
+      expect refused_at(text) == place(text, tag.start + blank.size)
+      expect games_before_refusal(text) == tag.games_before
+    } else {
+      expect refusal(text) is none
+    }
   }
 }
 
