@@ -1,9 +1,6 @@
 # Notes
 
 ## Open questions
-- **Should a blank line separate games?** It doesn't today. So a Result tag that's typed after the
-  moves goes to the next game, and a game with only tags and no final result merges with the next,
-  unless they share a tag. Using blank lines would break up games that have one among their tags.
 - **Should the route that was typed be kept?** Where several routes remove the same pieces, the
   library picks one, so `32x23x12x21x32` is expanded as `32x21x12x23x32`. The positions are the same.
   Keeping it would show which way the piece went, but one game could then have two clean scores.
@@ -24,6 +21,8 @@
 6. No text, however damaged, crashes the archive program. It's refused with a line and a column.
 7. If a clean score with a finished result in its Result tag is cut off anywhere between that tag and
    its final result, it's refused.
+8. A refusal for a `{` in a comment, a text that's cut off or a blank line among the tags never costs
+   a game that came before the one at fault.
 
 ## Other rules
 - Routes with the same endpoints that remove the same pieces are one move, and the library picks
@@ -42,6 +41,9 @@
   gets a `%` line. Comments among the tags or after the result are written just inside the moves.
 - Tags are kept as typed and in order, and their names are case-sensitive. A repeated tag is
   refused, and so is a GameType other than 20. What follows a comma in a GameType is ignored.
+- A blank line between two of a game's tags is refused at the second, even if comments stand between
+  them too. It's a line outside any comment or tag that has only spaces, tabs, no-break spaces or
+  byte order marks.
 - A FEN is refused if it names a square twice or has an uncrowned man on its far row. It may have
   any number of pieces.
 - Results are written in draughts points, in the Result tag too, which may be typed in any form that

@@ -59,7 +59,7 @@ its variations go.
 ## What it reads
 | Part | Examples |
 |-|-|
-| Tags, before the moves | `[White "Baba Sy"]`, and `[FEN "B:W31-35,K47:B19"]` to set up a position |
+| Tags, before the moves, with no blank line between them | `[White "Baba Sy"]`, and `[FEN "B:W31-35,K47:B19"]` to set up a position |
 | Move numbers, which are optional | `12.` `12...` |
 | Moves | `32-28` `01-07` `32 - 28` |
 | Captures, with any of their stops in order | `47x36` `47x24x36` `47x38x24x13x36` |

@@ -13,8 +13,8 @@ pub type Reason =
   | illegal_move
   // The capture could be any of several that remove different pieces.
   | ambiguous_move
-  // A tag is repeated, sets up an impossible position, names another game, denies the result, or
-  // gives one that the text stops short of.
+  // A tag is repeated, sets up an impossible position, names another game, denies the result,
+  // gives one that the text stops short of, or is parted from the tag before by a blank line.
   | bad_tag
 
 // `line` and `column` count from 1, and a column counts characters. `message` is for the typist.

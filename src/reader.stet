@@ -53,12 +53,16 @@ fn read_header(edit scanner: Scanner) -> Replay {
   claim if succeeds { result.game.is_blank() or scanner.at > old scanner.at }
 
   var tags = Header.new(), comments = List<Text>()
-  var result_tag: Scanner? = none
+  var result_tag: Scanner? = none, has_blank_line = false
   loop {
     decreases scanner.left()
 
+    if not tags.is_empty() and scanner.is_before_blank_line() { has_blank_line = true }
+
     var ahead = scanner
     match ahead.next_token() {
+      // The tags before the blank line probably belong to another game than this one does.
+      :tag(_) if has_blank_line => fail ahead.problem(:bad_tag, parted_tags)
       :tag(tag) => tags.add(tag) catch bad { fail ahead.problem(:bad_tag, bad.message) }
       :comment(comment) => comments.push(comment)
       else => break
@@ -72,6 +76,8 @@ fn read_header(edit scanner: Scanner) -> Replay {
   for comment in take comments { replay.game.add_comment(comment) }
   replay
 }
+
+const parted_tags = "a blank line parts this tag from the one before, which may be another game's"
 
 // Reads the comments after the result, such as how the game was lost. Those that begin on a later
 // line introduce the next game, if there is one.

@@ -275,3 +275,18 @@ test "a forfeit that has only tags doesn't merge with the next game" {
   games = read_all(text.replace("\n\n", "\n2-0\n").replace("\n", line_end))
   expect games.map(one => one.outcome()) == [:white_won, :unknown]
 }
+
+test "a blank line means nothing inside a comment or a tag, or after the tags" {
+  games = read_all("[White \"A\"]\n\{one\n\ntwo}\n[Black \"B\"]\n\n\n1. 32-28\n\n19-23 *")
+  expect games.map(one => one.all_tags().size) == [2]
+  expect games[0].all_items() == [:comment("one\n\ntwo"), :ply(0), :ply(1)]
+  expect read_game("\{a}\n\n[A \"1\"]\n[B\n\n\"2\"]").all_tags().size == 2
+}
+
+test "a line that holds a comment or a dot isn't blank, and doesn't hide one that is" {
+  line = each("%", "\{}", "...")
+  expect read_game("[A \"1\"]\n{line}\n[B \"2\"]").all_tags().size == 2
+
+  lines = each("\n{line}", "{line}\n")
+  expect read_game("[A \"1\"]\n{lines}\n[B \"2\"]") fails Problem { reason: :bad_tag, line: 4, .. }
+}

@@ -96,6 +96,24 @@ pub fn Scanner.is_at_line_end(self) -> Bool {
   @text[@at..ahead.at].find_in(line_ends) is not none
 }
 
+// Returns whether a line that's empty, or holds only blanks, comes before the next token.
+pub fn Scanner.is_before_blank_line(self) -> Bool {
+  var ahead = self
+  loop {
+    decreases ahead.left()
+
+    from = ahead.at
+    ahead.skip_blanks()
+    if has_two_line_ends(ahead.text[from..ahead.at]) { return true }
+    if not ahead.eat_dots() { return false }
+  }
+}
+
+fn has_two_line_ends(gap: [u8]) -> Bool {
+  first_size = if gap.contains("\r\n") { 2 } else { 1 }
+  gap.count(byte => line_ends.has(byte)) > first_size
+}
+
 // Returns whether the latest token is typed just so, and not a byte comes after it.
 pub fn Scanner.ends_with_token(self, typed: Str) -> Bool { @text[@start..] == typed.bytes }
 
