@@ -290,3 +290,9 @@ test "a line that holds a comment or a dot isn't blank, and doesn't hide one tha
   lines = each("\n{line}", "{line}\n")
   expect read_game("[A \"1\"]\n{lines}\n[B \"2\"]") fails Problem { reason: :bad_tag, line: 4, .. }
 }
+
+test "½-½ is a draw, in the Result tag and after the moves" {
+  drawn = read_game("[Result \"½-½\"]\n1. 32-28 ½-½")
+  expect drawn.tag("Result") == "1-1" and drawn.outcome() == :drawn
+  expect read_game("[Result \"½-½\"]\n1. 32-28 2-0") fails Problem { reason: :bad_tag, .. }
+}
