@@ -85,6 +85,7 @@ table Points | white: Str | black: Str | outcome: Outcome {
   chess_win  | "1"        | "0"        | :white_won
   chess_loss | "0"        | "1"        | :black_won
   chess_draw | "1/2"      | "1/2"      | :drawn
+  half_signs | "½"        | "½"        | :drawn
 }
 
 table Gap  | text: Str {

@@ -112,7 +112,7 @@ table spellings(outcome: Outcome) -> Str {
   :unknown   => "*"
   :white_won => "2-0,1-0"
   :black_won => "0-2,0 - 1"
-  :drawn     => "1-1,1/2-1/2"
+  :drawn     => "1-1,1/2-1/2,½-½"
   :both_lost => "0-0"
 }
 
