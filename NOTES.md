@@ -48,7 +48,7 @@
   any number of pieces.
 - Results are written in draughts points, in the Result tag too, which may be typed in any form that
   can end a game. A tag that contradicts the final result is refused, but `*` contradicts nothing.
-  Any other tag, such as "4-6" or "½-½", is kept, and not compared.
+  Any other tag, such as "4-6", is kept, and not compared.
 - A game that's refused as cut off is refused at its Result tag, even if a variation is still open.
   But a fault that's met before the end, such as half a move or half a comment, is refused first.
 - A king's `1-12` or `1-18` that's cut off reads `1-1`. So if a text's very last bytes are `1-1`, the

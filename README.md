@@ -66,7 +66,7 @@ its variations go.
 | Marks | `!` `?!` `(!)` `(?!)` `$14` |
 | Comments | `{like this}`, with no `{` inside, or from `%` or `;` to the end of the line |
 | Variations, in place of the move before | `1. 32-28 (1. 33-29 19-23) 1... 18-23` |
-| Results | `2-0` `1-1` `0-2` `0-0` `*`, or as in chess `1-0` `1/2-1/2` `0-1` |
+| Results | `2-0` `1-1` `0-2` `0-0` `*`, or as in chess `1-0` `1/2-1/2` `½-½` `0-1` |
 
 A final result is optional, with one exception. If the text ends in a game whose Result tag gives one
 of those results, other than `*`, that game needs its final result or `*`, since the text may be cut

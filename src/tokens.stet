@@ -182,6 +182,7 @@ fn Scanner.read_symbolic(edit self) -> Token {
   if @eat("(") { return @read_open_or_mark() }
   if @eat(")") { return :close }
   if @eat("*") { return :outcome(:unknown) }
+  if @eat("½") { return @read_draw_in_halves("½") }
   fail @problem(:syntax, "expected a move, a comment or a variation")
 }
 
@@ -198,7 +199,7 @@ fn Scanner.read_open_or_mark(edit self) -> Token {
 fn Scanner.read_numeric(edit self) -> Token {
   claim @goes_on_from(old self) and (fails or (@at > old @at and result is not :tag(_)))
 
-  if @eat("1/2") { return @read_draw_in_halves() }
+  if @eat("1/2") { return @read_draw_in_halves("1/2") }
   first = @eat_digits()
   @skip_blanks()
   if @eat("…") { return :reply_number(@move_number(first)) }
@@ -213,17 +214,17 @@ fn Scanner.read_numeric(edit self) -> Token {
   fail @problem(:syntax, "expected a move such as 32-28, or a number such as 12.")
 }
 
-// Reads the rest of 1/2-1/2.
-fn Scanner.read_draw_in_halves(edit self) -> Token {
+// Reads the rest of 1/2-1/2 or ½-½.
+fn Scanner.read_draw_in_halves(edit self, half: Str) -> Token {
   claim @goes_on_from(old self)
 
   @skip_blanks()
   if @eat_dash() {
     @skip_blanks()
-    if @eat("1/2") { return :outcome(:drawn) }
+    if @eat(half) { return :outcome(:drawn) }
   }
 
-  fail @problem(:syntax, "expected the result 1/2-1/2")
+  fail @problem(:syntax, "expected the result {half}-{half}")
 }
 
 // No move looks like a result, since those name square 0, or square 1 twice.
