@@ -18,6 +18,8 @@ CASES = [
     ("many tags", "".join(f'[Tag{n} "x"]\n' for n in range(100_000)) + "32-28", 1),
     ("many comments", "32-28 2-0" + " {é}" * 100_000 + "\n{é}" * 100_000, 1),
     ("a long comment", "32-28 {" + "é" * 5_000_000 + "}", 1),
+    ("many comments among tags", '[A "x"]' + "\n;{" * 100_000 + '\n[B "x"] 32-28', 1),
+    ("many blank lines", '[A "x"]' + "\n." * 1_000_000 + "\n" * 1_000_000 + "32-28", 1),
     ("many routes", MAZE + MAZE_ROUTE + f"({MAZE_ROUTE})" * 50, 51),
 ]
 
