@@ -1,15 +1,7 @@
 # Notes
 
 ## Open questions
-- **Should the route that was typed be kept?** Where several routes remove the same pieces, the
-  library picks one, so `32x23x12x21x32` is expanded as `32x21x12x23x32`. The positions are the same.
-  Keeping it would show which way the piece went, but one game could then have two clean scores.
-- **Which notation?** SPEC.md names none. The library uses Portable Draughts Notation (PDN), which
-  other draughts programs read, with the squares numbered 1 to 50 and White moving first.
-- **What if a short capture fits two routes that remove different pieces?** It's refused, and the
-  routes are listed for the typist. Later moves might settle it, but the library doesn't guess.
-- **Do the drawing rules end a game?** Not here. Players may play on past a repetition or a move
-  count, so such moves are accepted, and the result is taken as typed.
+None.
 
 ## Rules that always hold
 1. A move is accepted only if it's legal in the position reached, in a variation too.
@@ -21,13 +13,17 @@
 6. No text, however damaged, crashes the archive program. It's refused with a line and a column.
 7. If a clean score with a finished result in its Result tag is cut off anywhere between that tag and
    its final result, it's refused.
-8. A refusal for a `{` in a comment, a text that's cut off or a blank line among the tags never costs
-   a game that came before the one at fault.
+8. A refusal for a `{` in a comment, a missing final result or a blank line among the tags never
+   costs a game that came before the one at fault.
 
 ## Other rules
+- The notation is PDN, with the squares numbered 1 to 50 and White moving first.
+- A short capture that fits routes removing different pieces is refused, and the routes are listed.
+- The drawing rules don't end a game. Moves past a repetition or a move count are accepted, and the
+  result is taken as typed.
 - Routes with the same endpoints that remove the same pieces are one move, and the library picks
-  the route. Where a king goes straight on, the stop that's written is the square just behind its
-  victim, as PDN asks.
+  the route, so that a game has one clean score. Where a king goes straight on, the stop that's
+  written is the square just behind its victim, as PDN asks.
 - A capture typed with `-`, or a plain move typed with `x`, is refused, since it suggests that an
   earlier move was mistyped. `X`, `×`, `–`, `…`, no-break spaces and byte order marks are accepted.
 - A wrong move number is refused. A game begins at 1, unless it has a FEN tag, when its first move
@@ -60,7 +56,8 @@
 - A comment on the result's line stays with its game, and one on a later line goes with the next
   game, if there is one. A game with no result takes every comment up to the next tag. A comment
   that's refused for a `{` may have swallowed the start of a game, so on a later line than the
-  result it always counts as the next game's.
+  result it always counts as the next game's. One that meets no brace at all refuses the game
+  before it.
 - A refusal points to the start of the token at fault, or to the bracket of a variation that isn't
   closed. A line ends at LF, CR LF or CR. A column counts characters, even a byte order mark.
 - Lines are filled to 80 bytes, but a comment or a move with its brackets is never split. A comment of

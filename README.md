@@ -72,6 +72,25 @@ A final result is optional, with one exception. If the text ends in a game whose
 of those results, other than `*`, that game needs its final result or `*`, since the text may be cut
 off. [NOTES.md](NOTES.md) has the finer rules.
 
+## Slips that still get through
+No rule catches every slip. These are read with no warning, and can put a wrong record in the archive:
+- **A forgotten `}`, if the next brace is a `}`.** That may be in a tag's value, in a `%` or `;`
+  comment, or at the end of a comment whose `{` was forgotten too. All that's between is swallowed.
+- **A file that's cut off in a game that has no Result tag,** or whose tag is `*`, is a result that
+  the library doesn't know, or was cut off too. It reads as a shorter game. A cut inside a move can
+  leave another legal move, as `40x1` of `40x18x4`, or a draw, as `1-1` of `1-12`.
+- **A file that's cut off after a final result.** Any later comments and games are just missing.
+- **A typed score of a draw that's cut off at the `1-1` of a king's `1-12` or `1-18`,** if that move has
+  blanks in it, or is White's and has no number, or if a line break was added after the cut.
+- **Moves that are missing from the end of a game,** if its final result or another game's tags
+  follow, as when a file that was cut off is joined to another.
+- **A Result tag that's typed after the moves, or a game with only tags and no final result,** if the
+  next game has no tags, or has them with no blank line before. The tags go to that next game, unless
+  it has one of the same name.
+
+So check that a file is whole before you read it, and end every game with its result. When a Result
+tag after the moves does lead to a refusal, its own game has already been handed over without it.
+
 ## What's proved and what's tested
 The proofs judge the code by three statements that never run: [the rules](src/rules.stet) in rows
 and columns, [what brackets mean](src/lines.stet), and [what a clean score says](src/score.stet).
@@ -108,6 +127,9 @@ Also only tested:
 - FENs, results and the check of a typed move number.
 - That reading keeps every tag, mark and comment, which move gets a mark, and where each game of a
   collection ends.
+- The refusals for a `{` in a comment, a missing final result and a blank line among the tags, and
+  that they cost no earlier game. Generated clean scores are cut off at every byte from their Result
+  tag to their final result.
 - A refusal's reason, line, column and message. The place is checked on generated scores that are
   cut off at every token and inside it, or have a stray token, an illegal move or damaged bytes.
 - Which route is written when several remove the same pieces.

@@ -296,3 +296,17 @@ test "½-½ is a draw, in the Result tag and after the moves" {
   expect drawn.tag("Result") == "1-1" and drawn.outcome() == :drawn
   expect read_game("[Result \"½-½\"]\n1. 32-28 2-0") fails Problem { reason: :bad_tag, .. }
 }
+
+test "README.md's slips that still get through each give one game, with this result" {
+  (text, outcome) = each(
+    ("1. 32-28 \{good 2-0\n[A \"b\"] 1. 33-28 ;}\n0-2", Outcome.black_won),
+    (`[Result "4-6"] 1. 32-28`, Outcome.unknown),
+    (`[FEN "W:WK1:B16"] 1. 1-1`, Outcome.drawn),
+    (`[Result "1-1"] [FEN "W:WK1:B16"] 1. 1 - 1`, Outcome.drawn),
+    (`[Result "1-1"] [FEN "W:WK1:B16"] 1-1`, Outcome.drawn),
+    ("[Result \"2-0\"]\n[White \"B\"]\n1. 33-28 *", Outcome.white_won),
+    ("[White \"A\"]\n[Result \"2-0\"]\n\n1. 33-28 *", Outcome.white_won),
+  )
+
+  expect read_all(text).map(one => one.outcome()) == [outcome]
+}
