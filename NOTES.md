@@ -15,6 +15,12 @@ None.
    its final result, it's refused.
 8. A refusal for a `{` in a comment, a missing final result or a blank line among the tags never
    costs a game that came before the one at fault.
+9. Sifting loses and doubles nothing. If a text has entries, their bytes, joined in order, give it
+   back exactly, and none is empty.
+10. Up to and including the first refusal, sifting gives just what reading the collection gives.
+11. Among clean scores that have tags and are parted by blank lines, an illegal move costs its own
+    game and no other when they're sifted, and no part of that game is filed.
+12. Sifting takes time in step with the text's size, however many games are refused.
 
 ## Other rules
 - The notation is PDN, with the squares numbered 1 to 50 and White moving first.
@@ -52,7 +58,8 @@ None.
   no move number comes before it. A line break after the result is enough to have it accepted.
 - In a collection, a game ends at its result or at the tag after its moves. The next begins with a
   tag or `1.`, and not `1...`. Anything else after a result, apart from comments, refuses the game
-  before it, since that result may be a mistyped move. Reading stops at the first refusal.
+  before it, since that result may be a mistyped move. Reading stops at the first refusal, and
+  sifting goes on.
 - A comment on the result's line stays with its game, and one on a later line goes with the next
   game, if there is one. A game with no result takes every comment up to the next tag. A comment
   that's refused for a `{` may have swallowed the start of a game, so on a later line than the
@@ -62,3 +69,13 @@ None.
   closed. A line ends at LF, CR LF or CR. A column counts characters, even a byte order mark.
 - Lines are filled to 80 bytes, but a comment or a move with its brackets is never split. A comment of
   several lines counts as one long word.
+- Blanks between two entries go with the earlier, even those that indent the line where reading
+  resumes. So do stray dots, which the reader skips, and a text of only blanks and dots has no
+  entries. But a dot isn't a blank in the search for where reading resumes.
+- In that search, a tag's value is what stands in quotes, on one line, after a `[` and a name, even
+  if no `]` follows. A quote that isn't closed makes no value, so a `{` after it can open a comment.
+  A line that ends with `]` counts even if that's the end of a `%` or `;` comment.
+- An entry that's set aside doesn't have the tag that was refused. Its Result tag is in draughts
+  points, and isn't changed by a result after the moves.
+- If a write fails, even to a closed pipe or to standard error, `sift` stops and gives no counts. It
+  leaves ASIDE, which may be incomplete.
