@@ -24,12 +24,21 @@ pub Problem is Shown {
   fn text(self) -> Text { "line {@line}, column {@column}: {@message}" }
 }
 
-pub fn at(text: [u8], offset: Size, reason: Reason, take message: Text) -> Problem {
-  require offset <= text.size
+// An offset in a text, with its line and column.
+pub type Place { pub readonly offset: Size, pub readonly line: Int, pub readonly column: Int }
+  where 1 <= line <= offset + 1 and 1 <= column <= offset + 1
 
-  var line = 1, column = 1
-  for index, byte in text[..offset] {
+// Returns the start of any text.
+pub fn Place.new() -> Place { Place { offset: 0, line: 1, column: 1 } }
+
+// Counts on to a later offset, and only looks at the bytes between.
+pub fn Place.moved_to(self, text: [u8], offset: Size) -> Place {
+  require @offset <= offset <= text.size
+
+  var line = @line, column = @column
+  for index in @offset..offset {
     // A carriage return alone ends a line too, as it does for a comment or a tag.
+    byte = text[index]
     if byte == '\n' or (byte == '\r' and text.get(index + 1) != '\n') {
       (line, column) = (line + 1, 1)
     } else if not is_continuation(byte) {
@@ -37,7 +46,7 @@ pub fn at(text: [u8], offset: Size, reason: Reason, take message: Text) -> Probl
     }
   }
 
-  Problem { reason, line, column, message }
+  Place { offset, line, column }
 }
 
 fn is_continuation(byte: u8) -> Bool { byte is 0x80..=0xbf }

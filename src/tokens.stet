@@ -3,7 +3,7 @@
 
 import ./board { Square }
 import ./notation { Notation }
-import ./problem { Problem, Reason }
+import ./problem { Place, Problem, Reason }
 
 // A header line, such as [White "Baba Sy"].
 pub data Tag { name: Text, value: Text }
@@ -46,13 +46,22 @@ pub type Token =
   | outcome(Outcome)
   | end
 
-// `start` is where the latest token began.
-pub type Scanner { text: [u8], start: Size, pub readonly at: Size } where start <= at <= text.size
+// `start` is where the latest token began. A problem's line and column are counted on from
+// `origin`.
+pub type Scanner { text: [u8], origin: Place, start: Size, pub readonly at: Size }
+  where origin.offset <= start <= at <= text.size
 
 pub fn Scanner.new(text: [u8], at: Size) -> Scanner {
   require at <= text.size
 
-  Scanner { text, start: at, at }
+  Scanner { text, origin: Place(), start: at, at }
+}
+
+// Begins at a known place, so that a problem doesn't cost a pass over all the text before it.
+pub fn Scanner.from_place(text: [u8], origin: Place) -> Scanner {
+  require origin.offset <= text.size
+
+  Scanner { text, origin, start: origin.offset, at: origin.offset }
 }
 
 pub spec fn Scanner.left(self) -> Int { @text.size - @at }
@@ -79,7 +88,8 @@ spec fn Scanner.is_at_token(self) -> Bool {
 
 // Returns a Problem that points to the latest token.
 pub fn Scanner.problem(self, reason: Reason, take message: Text) -> Problem {
-  problem.at(@text, @start, reason, message)
+  place = @origin.moved_to(@text, @start)
+  Problem { reason, line: place.line, column: place.column, message }
 }
 
 const digits = ascii_set("0123456789")

@@ -62,3 +62,15 @@ test "each kind of line end counts once" {
   line_end = each("\n", "\r\n", "\r")
   expect scan("32-28 %a{line_end}{line_end} 19-53") fails Problem { line: 3, column: 2, .. }
 }
+
+test "a scanner that begins at a known place counts in the whole text" {
+  text = "a\r\né\rb\n é  19-53"
+  var scanner = Scanner.from_place(text, Place().moved_to(text, each(11..=13)))
+  expect scanner.next_token() fails Problem { line: 4, column: 5, .. }
+}
+
+test "counting in two steps gives the same place, even from inside a line end or a character" {
+  text = "a\r\né\r\r\n\n…b"
+  midway = Place().moved_to(text, each(0..=text.size))
+  expect midway.moved_to(text, text.size) == Place().moved_to(text, text.size)
+}
