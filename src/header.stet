@@ -21,24 +21,21 @@ pub fn Header.value(self, name: Str) -> Str? { @values.get(name) }
 
 pub fn Header.tags(self) -> List<Tag> { @values.map((name, value) => Tag { name, value }) }
 
+// A tag that's refused isn't kept.
 pub fn Header.add(edit self, take tag: Tag) fails BadTag {
   if @values.has(tag.name) { fail BadTag { message: "there's already a {tag.name} tag" } }
+  if tag.name == "GameType" and tag.value.cut(',').0.trim() != international {
+    fail BadTag { message: "only international draughts, GameType 20, can be read" }
+  }
+
+  if tag.name == "FEN" {
+    @setup = fen.parse(tag.value) else fail BadTag { message: "this FEN isn't a possible position" }
+  }
+
   @values[tag.name] = tag.value
 
-  match tag.name {
-    "FEN" => {
-      @setup = fen.parse(tag.value)
-      if @setup is none {
-        fail BadTag { message: "this FEN isn't a possible position" }
-      }
-    }
-    "GameType" if tag.value.cut(',').0.trim() != international => {
-      fail BadTag { message: "only international draughts, GameType 20, can be read" }
-    }
-    // A result in some other system of points stays as it was typed.
-    "Result" => if tokens.parse_outcome(tag.value) is some(outcome) { @settle(outcome) }
-    else => {}
-  }
+  // A result in some other system of points stays as it was typed.
+  if tag.name == "Result" and tokens.parse_outcome(tag.value) is some(outcome) { @settle(outcome) }
 }
 
 const international = "20"

@@ -11,7 +11,7 @@ import ./moves { Move }
 import ./notation { Notation }
 import ./problem { Problem }
 import ./rules
-import ./tokens { Outcome, Scanner }
+import ./tokens { Outcome, Scanner, Tag }
 
 pub fn read_game(text: [u8]) -> Game fails Problem {
   claim if succeeds { result.nesting().outer.is_empty() }
@@ -47,34 +47,58 @@ fn read_one(edit scanner: Scanner) -> Game {
   replayed
 }
 
-// Reads the tags, and any comments before the first move.
+// Returns the tags of the game that begins at the scanner, up to any fault among them.
+pub fn accepted_tags(scanner: Scanner) -> List<Tag> {
+  var ahead = scanner, preamble = Preamble {}
+
+  // Reading the whole game meets the same fault, and reports it.
+  preamble.read(edit ahead) catch _ {}
+  preamble.tags.tags()
+}
+
 fn read_header(edit scanner: Scanner) -> Replay {
   claim scanner.goes_on_from(old scanner)
   claim if succeeds { result.game.is_blank() or scanner.at > old scanner.at }
 
-  var tags = Header.new(), comments = List<Text>()
-  var result_tag: Scanner? = none, has_blank_line = false
+  var preamble = Preamble {}
+  preamble.read(edit scanner)
+
+  Preamble { tags, comments, result_tag } = take preamble
+  var replay = Replay { takes_any_number: tags.setup is not none, result_tag, game: Game(tags) }
+  for comment in take comments { replay.game.add_comment(comment) }
+  replay
+}
+
+// The tags, and any comments before the first move. `result_tag` is for the Replay.
+type Preamble {
+  tags: Header = Header.new(),
+  comments: List<Text> = [],
+  result_tag: Scanner? = none,
+}
+
+// If it fails, it keeps what came before the fault.
+fn Preamble.read(edit self, edit scanner: Scanner) {
+  claim scanner.goes_on_from(old scanner)
+  claim if succeeds { identical(@tags, old @tags) or scanner.at > old scanner.at }
+
+  var has_blank_line = false
   loop {
     decreases scanner.left()
 
-    if not tags.is_empty() and scanner.is_before_blank_line() { has_blank_line = true }
+    if not @tags.is_empty() and scanner.is_before_blank_line() { has_blank_line = true }
 
     var ahead = scanner
     match ahead.next_token() {
       // The tags before the blank line probably belong to another game than this one does.
       :tag(_) if has_blank_line => fail ahead.problem(:bad_tag, parted_tags)
-      :tag(tag) => tags.add(tag) catch bad { fail ahead.problem(:bad_tag, bad.message) }
-      :comment(comment) => comments.push(comment)
-      else => break
+      :tag(tag) => @tags.add(tag) catch bad { fail ahead.problem(:bad_tag, bad.message) }
+      :comment(comment) => @comments.push(comment)
+      else => return
     }
 
-    if result_tag is none and tags.outcome != :unknown { result_tag = ahead }
+    if @result_tag is none and @tags.outcome != :unknown { @result_tag = ahead }
     scanner = ahead
   }
-
-  var replay = Replay { takes_any_number: tags.setup is not none, result_tag, game: Game(tags) }
-  for comment in take comments { replay.game.add_comment(comment) }
-  replay
 }
 
 const parted_tags = "a blank line parts this tag from the one before, which may be another game's"

@@ -310,3 +310,24 @@ test "README.md's slips that still get through each give one game, with this res
 
   expect read_all(text).map(one => one.outcome()) == [outcome]
 }
+
+test "the accepted tags stop before a fault among them, and leave out a tag that's refused" {
+  fault = each(
+    `[A "2"]`,
+    `[FEN "W:W28:B28"]`,
+    `[GameType "21"]`,
+    `[B "2]`,
+    `B "2"]`,
+    "\n\n[B \"2\"]",
+    "\{a \{b}",
+  )
+
+  text = `[A "1"] ` + fault + ` [C "3"] 32-28 *`
+  expect accepted_tags(Scanner.new(text, 0)) == [Tag { name: "A", value: "1" }]
+}
+
+test "the accepted Result tag is in draughts points, whatever follows the moves" {
+  (typed, value) = each(("1-0", "2-0"), ("*", "*"))
+  text = "[Result \"{typed}\"] 1. 32-28 1-1 2. 37-32"
+  expect accepted_tags(Scanner.new(text, 0)) == [Tag { name: "Result", value }]
+}
