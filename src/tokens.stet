@@ -181,6 +181,48 @@ pub fn Scanner.is_at_runaway_comment(self) -> Bool {
   rest.find_in(braces) is some(size) and rest.get(size) == '{'
 }
 
+// Moves from a token, through text that may be damaged, to the next [ that probably begins a game,
+// or else to the end. That [ is first on its line, below a blank line that's outside any comment.
+// What comes before the blank line can't end with ], since that may be a tag of the same game.
+pub fn Scanner.skip_to_likely_game(edit self) {
+  claim @goes_on_from(old self) and (@at > old @at or @left() == 0)
+  claim @left() == 0 or @text.get(@at) == '['
+
+  var is_in_line_comment = false
+  while @text.get(@at) is some(byte) {
+    decreases @left()
+
+    @at += 1
+    match byte {
+      _ if is_in_line_comment => {}
+      '%' | ';' => is_in_line_comment = true
+      '{' => @skip_closed_comment()
+      '[' => @skip_name_and_value()
+      else => {}
+    }
+
+    from = @at
+    @skip_blanks()
+    gap = @text[from..@at]
+    if byte != ']' and @text.get(@at) == '[' and has_two_line_ends(gap) { return }
+    if gap.find_in(line_ends) is not none { is_in_line_comment = false }
+  }
+}
+
+// Moves past the rest of a comment in braces, unless it meets another { or the end of the text.
+fn Scanner.skip_closed_comment(edit self) {
+  rest = @text[@at..]
+  if rest.find_in(braces) is some(size) and rest.get(size) == '}' { @at += size + 1 }
+}
+
+// Moves past what follows a tag's [, up to the quote that closes its value, if there is one.
+fn Scanner.skip_name_and_value(edit self) {
+  claim @goes_on_from(old self)
+
+  var ahead = self
+  if ahead.read_name_and_value() is not none { self = ahead }
+}
+
 // Reads a token that begins with a symbol.
 fn Scanner.read_symbolic(edit self) -> Token {
   claim @goes_on_from(old self) and (fails or @at > old @at)
@@ -307,15 +349,22 @@ fn Scanner.eat_comment(edit self) -> [u8]? {
 fn Scanner.read_tag(edit self) -> Tag {
   claim @goes_on_from(old self)
 
-  @skip_blanks()
-  name = @eat_text(@run_size(name_bytes))
-  @skip_blanks()
-  if not name.is_empty() and @read_quoted() is some(value) {
+  if @read_name_and_value() is some((name, value)) {
     @skip_blanks()
-    if @eat("]") { return Tag { name, value: @decode(value) } }
+    if @eat("]") { return Tag { name: @decode(name), value: @decode(value) } }
   }
 
   fail @problem(:syntax, `expected a tag such as [White "Baba Sy"]`)
+}
+
+fn Scanner.read_name_and_value(edit self) -> ([u8], List<u8>)? {
+  claim @goes_on_from(old self)
+
+  @skip_blanks()
+  name = @eat_bytes(@run_size(name_bytes))
+  if name.is_empty() { return none }
+  @skip_blanks()
+  (name, try @read_quoted())
 }
 
 // A backslash escapes a quote or a backslash, and otherwise stands for itself.
