@@ -1,5 +1,5 @@
-// Reads and writes scores of international draughts, for a program in C. The methods of Game and
-// Position are exported too, from src/game.stet and src/board.stet.
+// Reads and writes scores of international draughts, for a program in C. The methods of Game,
+// Position and Bookmark are exported too, from src/game.stet, src/board.stet and src/sifter.stet.
 
 // A panic would abort the caller's process.
 must only panic explicitly
@@ -9,6 +9,7 @@ import ./src/fen
 import ./src/game { Game }
 import ./src/problem { Problem }
 import ./src/reader
+import ./src/sifter { Bookmark, Entry }
 import ./src/tokens
 import ./src/writer { Routes }
 
@@ -38,6 +39,17 @@ export fn read_next_game(text: [u8], edit offset: Size) -> Game? fails Problem {
   claim if succeeds and result is none { tokens.has_nothing_to_read(text, offset, text.size) }
 
   reader.read_next_game(text, edit offset)
+}
+
+// Reads the entry at `bookmark` in a collection, and moves `bookmark` past it, even if it's set
+// aside. Begin with a new bookmark, and pass the same text each time. It returns none when there
+// are no more entries. Free each entry when you're done with it.
+export fn read_next_entry(text: [u8], edit bookmark: Bookmark) -> Entry? {
+  require bookmark.place.offset <= text.size
+  claim never panics except ["deep recursion"]
+  claim terminates
+
+  sifter.read_next_entry(text, edit bookmark)
 }
 
 // Returns the game's score, which ends with its result and a newline. Free it when you're done.

@@ -34,7 +34,8 @@ pub fn read_next_game(text: [u8], edit offset: Size) -> Game? fails Problem {
   replayed
 }
 
-fn read_one(edit scanner: Scanner) -> Game {
+// Reads the game that begins at the scanner, and moves past it.
+pub fn read_one(edit scanner: Scanner) -> Game {
   claim if succeeds { result.nesting().outer.is_empty() }
   claim if succeeds {
     scanner.goes_on_from(old scanner) and scanner.at > old scanner.at

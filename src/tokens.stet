@@ -86,6 +86,8 @@ spec fn Scanner.is_at_token(self) -> Bool {
     and not rest.starts_with("…")
 }
 
+pub fn Scanner.place(self) -> Place { @origin.moved_to(@text, @at) }
+
 // Returns a Problem that points to the latest token.
 pub fn Scanner.problem(self, reason: Reason, take message: Text) -> Problem {
   place = @origin.moved_to(@text, @start)
@@ -181,10 +183,24 @@ pub fn Scanner.is_at_runaway_comment(self) -> Bool {
   rest.find_in(braces) is some(size) and rest.get(size) == '{'
 }
 
+// Moves from a token to the first likely game that's below a line, or else to the end.
+pub fn Scanner.skip_to_game_below(edit self, line: Int) {
+  claim @goes_on_from(old self) and (@at > old @at or @left() == 0)
+
+  var place = @origin
+  loop {
+    decreases @left()
+
+    @skip_to_likely_game()
+    place = place.moved_to(@text, @at)
+    if place.line > line or @at == @text.size { return }
+  }
+}
+
 // Moves from a token, through text that may be damaged, to the next [ that probably begins a game,
 // or else to the end. That [ is first on its line, below a blank line that's outside any comment.
 // What comes before the blank line can't end with ], since that may be a tag of the same game.
-pub fn Scanner.skip_to_likely_game(edit self) {
+fn Scanner.skip_to_likely_game(edit self) {
   claim @goes_on_from(old self) and (@at > old @at or @left() == 0)
   claim @left() == 0 or @text.get(@at) == '['
 
