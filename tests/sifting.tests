@@ -1,8 +1,14 @@
 // A collection is sifted into games, and entries that are set aside.
 
-import /draughts { read_game, read_next_entry }
+import random
+import /draughts { read_game, read_next_entry, write_game }
+import /src/game { Game }
 import /src/problem { Problem }
 import /src/sifter { Bookmark, Entry }
+import /src/tokens { Scanner }
+import /src/typist { Typist }
+import /src/writer { Routes }
+import ./sifting_model { Part }
 
 // Returns a text's entries, which have to be numbered in order and to cover it exactly.
 fn sift(text: [u8]) -> List<Entry> {
@@ -121,4 +127,129 @@ test "a comment between games is in the entry of its own game" {
 
 test "a refusal's column counts the entries before it on its line" {
   expect_verdicts(["32-28 * \{é} ", "1. 31-27 * ", "1. 32-29"], ["filed", "filed", "1:27"])
+}
+
+fn filed(entry: Entry) -> Game? {
+  if entry.verdict is :game(replayed) { replayed } else { none }
+}
+
+// The model reads each game as read_next_game does, so this compares with that too.
+fn expect_model_agrees(text: [u8]) -> List<Entry> {
+  entries = sift(text)
+  expect entries.map(entry => Part { end: entry.end, game: filed(entry), refusal: refusal(entry) })
+    == sifting_model.parts(text)
+
+  entries
+}
+
+test "any bytes are sifted as the model says" (bytes: List<u8>) { _ = expect_model_agrees(bytes) }
+
+const fragments: List<Text> = [
+  "\n\n[A \"b\"] 32-28 *",
+  "\n\n[",
+  "\n",
+  "\r",
+  "\r\n\r\n",
+  " ",
+  "\u{a0}",
+  "\u{feff}",
+  ".",
+  "[A \"",
+  "\"]",
+  `[Result "2-0"]`,
+  `"`,
+  `\`,
+  "]",
+  "\{",
+  "}",
+  "%",
+  ";",
+  "(",
+  "é",
+  "1.",
+  "32-28",
+  "32-29",
+  "*",
+]
+
+test "a jumble of tokens and line ends is sifted as the model says" {
+  var rng = random.new(5), resumed = 0
+  for _ in 0..30_000 {
+    var text = ""
+    for _ in 0..=rng.below(20) { text.add(fragments[rng.below(fragments.size)]) }
+    if expect_model_agrees(text).count(entry => refusal(entry) is not none) > 1 { resumed += 1 }
+  }
+
+  expect resumed > 3000
+}
+
+test "a collection with more and more damage is sifted as the model says" (seed: u64) {
+  var typed = Typist { rng: random.new(seed) }, rng = random.new(seed)
+  _ = typed.type_collection(6)
+  var text = copy typed.text.bytes
+  for _ in 0..12 {
+    _ = expect_model_agrees(text)
+    at = rng.below(text.size)
+    patch: List<u8> = match rng.below(3) {
+      0 => []
+      1 => [u8(rng.below(256))]
+      else => copy fragments[rng.below(fragments.size)].bytes
+    }
+
+    text = concat([text[..at], patch, text[at + rng.below(2)..]])
+  }
+}
+
+// Comments that look as if they began a game, or another comment.
+const decoys: List<Text> = [
+  "as in\n\n[White \"X\"]\n\n1. 33-28 2-0\n\n[White \"Y\"]",
+  "50% [A \"",
+  "\{ [1]",
+  "}",
+]
+
+// Returns a clean score that has tags, and ends with some decoys.
+fn clean_score(edit rng: random.Rng) -> Text {
+  var typed = Typist { rng: random.new(rng.below(1_000_000)) }
+  _ = typed.type_collection(1)
+  var replayed = read_game(`[Event "50% \" {"]` + typed.text)
+  while rng.chance(0.6) { replayed.add_comment(decoys[rng.below(decoys.size)]) }
+  write_game(replayed, Routes.all[rng.below(2)])
+}
+
+// Returns the score once for each of its moves, with an illegal one in that move's place.
+fn with_each_move_spoiled(score: Str) -> List<Text> {
+  var scanner = Scanner.new(score, 0), spoiled = List<Text>()
+  while scanner.peek_byte() is not none {
+    start = scanner.at
+    if scanner.next_token() is :move(_) {
+      spoiled.push("{score[..start]}28-29 {score[scanner.at..]}")
+    }
+  }
+
+  spoiled
+}
+
+test "among clean scores, an illegal move costs its own game and no other" (seed: u64) {
+  var rng = random.new(seed)
+  scores = List.filled_by(3, _ => clean_score(edit rng) + "\n")
+  for index, score in scores {
+    for spoiled in with_each_move_spoiled(score) {
+      parts = scores[..index] + [spoiled] + scores[index + 1..]
+      text = parts.join("")
+      entries = sift(text)
+      expect entries.map(entry => copy text[entry.start..entry.end]) == parts
+
+      for at, entry in entries {
+        original = read_game(scores[at])
+        match entry.verdict {
+          :game(replayed) => expect at != index and replayed == original
+          :set_aside(aside) => {
+            expect at == index and aside.problem.reason == :illegal_move
+            expect aside.tags == original.all_tags()
+          }
+        }
+      }
+    }
+  }
 }
