@@ -45,7 +45,12 @@ printf '[FEN "W:WK47:B14,19,29,31,42"]\n1. 47x36\n' > "$work/bad"
 expect_failure 1 "$work/bad:2:4: 47x36 is ambiguous: write 47x38x24x13x36 or 47x38x20x9x36" \
   clean "$work/bad"
 expect_failure 1 "$work/missing: No such file or directory" clean "$work/missing"
-expect_failure 2 "usage: archive clean|expand|positions|players FILE" tidy "$work/bad"
+usage="usage: archive clean|expand|positions|players FILE
+       archive sift FILE ASIDE"
+expect_failure 2 "$usage" tidy "$work/bad"
+expect_failure 2 "$usage" sift "$work/bad"
+
+python3 hosts/c/test_sift.py $archive
 
 # A small stack shows that deep variations don't use it up.
 (ulimit -s 512 && python3 hosts/c/test_large.py $archive)

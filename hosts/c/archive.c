@@ -1,10 +1,13 @@
 // A small stand-in for the federation's archive program. It reads the file, and the library does
 // the rest.
 #include <errno.h>
+#include <fcntl.h>
 #include <inttypes.h>
+#include <signal.h>
 #include <stdio.h>
 #include <stdlib.h>
 #include <string.h>
+#include <unistd.h>
 
 #include "draughts.h"
 
@@ -100,10 +103,108 @@ static uint8_t *read_file(const char *path, size_t *size) {
   return data;
 }
 
+static void report_player(draughts_TagList tags, const char *name) {
+  for (size_t i = 0; i < tags.size; i++) {
+    const draughts_Tag *tag = &tags.data[i];
+    if (tag->name.size == strlen(name) && memcmp(tag->name.data, name, tag->name.size) == 0) {
+      fwrite(tag->value.data, 1, tag->value.size, stderr);
+      return;
+    }
+  }
+  fputc('?', stderr);
+}
+
+static void report_entry(const char *path, int64_t number, const draughts_SetAside *entry) {
+  const draughts_Problem *problem = &entry->problem;
+  fprintf(stderr, "%s:%" PRId64 ":%" PRId64 ": game %" PRId64 " (", path, problem->line,
+          problem->column, number);
+  report_player(entry->tags, "White");
+  fputs(" - ", stderr);
+  report_player(entry->tags, "Black");
+  fprintf(stderr, "): %.*s\n", (int)problem->message.size, problem->message.data);
+}
+
+typedef struct {
+  int64_t filed, set_aside;
+} Counts;
+
+// Prints each good game, and reports each other entry and copies it. It stops if a write fails.
+static Counts sift_entries(const char *path, draughts_Bytes text, FILE *aside) {
+  Counts counts = {0, 0};
+  draughts_Bookmark bookmark;
+  draughts_Bookmark_new(&bookmark);
+  while (!ferror(stdout) && !ferror(stderr) && !ferror(aside)) {
+    draughts_EntryOrNone next = draughts_read_next_entry(text, &bookmark);
+    if (!next.is_some) break;
+
+    draughts_Entry *entry = &next.value;
+    if (entry->verdict.kind == draughts_Verdict_game) {
+      print_clean(&entry->verdict.game);
+      counts.filed++;
+    } else {
+      report_entry(path, entry->number, &entry->verdict.set_aside);
+      fwrite(text.data + entry->start, 1, entry->end - entry->start, aside);
+      counts.set_aside++;
+    }
+    draughts_drop_Entry(entry);
+  }
+  return counts;
+}
+
+// Closes a stream, and returns whether all that it was given was written. If not, it says so.
+static bool finish_writing(FILE *stream, const char *complaint) {
+  bool has_failed = ferror(stream);
+  if (fclose(stream) == 0 && !has_failed) return true;
+  perror(complaint);
+  return false;
+}
+
+// Returns the exit code.
+static int sift(const char *path, const char *aside_path) {
+  // A closed pipe, or a limit on a file's size, is a failed write like any other.
+  signal(SIGPIPE, SIG_IGN);
+  signal(SIGXFSZ, SIG_IGN);
+  setvbuf(stderr, NULL, _IOLBF, BUFSIZ);
+
+  // ASIDE would take the place of a stream that's closed, and get the games or the reports too.
+  if (fcntl(STDOUT_FILENO, F_GETFD) < 0 || fcntl(STDERR_FILENO, F_GETFD) < 0) {
+    perror("can't write the output");
+    return 2;
+  }
+
+  size_t size;
+  uint8_t *data = read_file(path, &size);
+  if (!data) {
+    perror(path);
+    return 2;
+  }
+
+  // With x, it fails if the file is already there.
+  FILE *aside = fopen(aside_path, "wbx");
+  if (!aside) {
+    perror(aside_path);
+    free(data);
+    return 2;
+  }
+
+  Counts counts = sift_entries(path, (draughts_Bytes){data, size}, aside);
+  bool is_copied = finish_writing(aside, aside_path);
+  bool is_printed = finish_writing(stdout, "can't write the output");
+  free(data);
+  if (!is_copied || !is_printed || ferror(stderr)) return 2;
+
+  fprintf(stderr, "%" PRId64 " filed, %" PRId64 " set aside\n", counts.filed, counts.set_aside);
+  if (ferror(stderr)) return 2;
+  return counts.set_aside == 0 ? 0 : 1;
+}
+
 int main(int argc, char **argv) {
+  if (argc == 4 && strcmp(argv[1], "sift") == 0) return sift(argv[2], argv[3]);
+
   Printer *print = argc == 3 ? find_printer(argv[1]) : NULL;
   if (!print) {
     fputs("usage: archive clean|expand|positions|players FILE\n", stderr);
+    fputs("       archive sift FILE ASIDE\n", stderr);
     return 2;
   }
 
