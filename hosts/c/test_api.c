@@ -1,4 +1,4 @@
-// Checks what a C program sees of a game and of a refusal.
+// Checks what a C program sees of a game, a refusal and an entry.
 #undef NDEBUG
 #include <assert.h>
 #include <stdlib.h>
@@ -74,8 +74,34 @@ static void test_a_score_that_is_cut_off(void) {
   }
 }
 
+static void test_entries(void) {
+  const char *typed = "[White \"A\"] 32-29 *\n\n[White \"B\"] 32-28 2-0\n";
+  draughts_Bytes text = {(const uint8_t *)typed, strlen(typed)};
+  draughts_Bookmark bookmark;
+  draughts_Bookmark_new(&bookmark);
+
+  draughts_EntryOrNone bad = draughts_read_next_entry(text, &bookmark);
+  assert(bad.is_some && bad.value.number == 1 && bad.value.start == 0 && bad.value.end == 21);
+  assert(bad.value.verdict.kind == draughts_Verdict_set_aside);
+  const draughts_SetAside *aside = &bad.value.verdict.set_aside;
+  assert(aside->problem.reason == draughts_Reason_illegal_move && aside->problem.column == 13);
+  assert(aside->tags.size == 1 && SAYS(aside->tags.data[0].value, "A"));
+  draughts_drop_Entry(&bad.value);
+
+  draughts_EntryOrNone good = draughts_read_next_entry(text, &bookmark);
+  assert(good.is_some && good.value.number == 2 && good.value.start == 21 && good.value.end == 43);
+  assert(good.value.verdict.kind == draughts_Verdict_game);
+  assert(draughts_Game_outcome(&good.value.verdict.game) == draughts_Outcome_white_won);
+  draughts_drop_Entry(&good.value);
+
+  assert(!draughts_read_next_entry(text, &bookmark).is_some);
+  draughts_Bookmark_new(&bookmark);
+  assert(!draughts_read_next_entry((draughts_Bytes){NULL, 0}, &bookmark).is_some);
+}
+
 int main(void) {
   test_a_game();
   test_refusals();
   test_a_score_that_is_cut_off();
+  test_entries();
 }
