@@ -49,6 +49,18 @@ export fn read_next_entry(text: [u8], edit bookmark: Bookmark) -> Entry? {
   claim never panics except ["deep recursion"]
   claim terminates
 
+  // Each entry begins where the one before ended, and has the next number. None is empty.
+  claim if result is some(entry) {
+    old bookmark.place.offset == entry.start
+      and entry.start < entry.end <= text.size
+      and entry.end == bookmark.place.offset
+      and entry.number == old bookmark.entry_count + 1
+      and entry.number == bookmark.entry_count
+  } else {
+    identical(bookmark, old bookmark)
+      and tokens.has_nothing_to_read(text, bookmark.place.offset, text.size)
+  }
+
   sifter.read_next_entry(text, edit bookmark)
 }
 

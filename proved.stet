@@ -1,9 +1,12 @@
 // Laws about several calls. Nothing calls these functions, which are only here to be proved.
 
+import ./draughts
 import ./src/board { Position, Square }
 import ./src/moves { Move }
 import ./src/notation { Notation }
 import ./src/rules
+import ./src/sifter { Bookmark }
+import ./src/tokens { Scanner }
 
 // A legal move that's written either way is read again, and leads to the same position.
 pub fn move_reads_back(position: Position, move: Move, is_in_full: Bool) -> Bool {
@@ -91,5 +94,19 @@ proof fn count_grows_by_one(
 
   if end > 1 {
     count_grows_by_one(position, from, earlier, stops, victim, end - 1)
+  }
+}
+
+// A text's entries, joined in order, give it back. It has none only if it has nothing to read.
+pub fn joined_entries(text: [u8]) -> List<u8> {
+  claim result == text or (result.is_empty() and tokens.has_nothing_to_read(text, 0, text.size))
+
+  var bookmark = Bookmark(), joined = List<u8>()
+  loop {
+    invariant bookmark.place.offset <= text.size and joined == text[..bookmark.place.offset]
+    invariant joined.is_empty() or Scanner.from_place(text, bookmark.place).is_at_token()
+
+    entry = draughts.read_next_entry(text, edit bookmark) else return joined
+    joined.extend(text[entry.start..entry.end])
   }
 }

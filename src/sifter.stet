@@ -16,7 +16,8 @@ pub data SetAside { problem: Problem, tags: List<Tag> }
 
 // How far a collection has been sifted. It keeps the line and column, so that no text is counted
 // again for each refusal.
-pub type Bookmark { pub readonly place: Place, entry_count: Size } where entry_count <= place.offset
+pub type Bookmark { pub readonly place: Place, pub readonly entry_count: Size }
+  where entry_count <= place.offset
 
 // Returns a bookmark at the start of any text. It owns no memory, so there's nothing to free.
 export fn Bookmark.new() -> Bookmark { Bookmark { place: Place(), entry_count: 0 } }
@@ -37,6 +38,9 @@ pub fn read_next_entry(text: [u8], edit bookmark: Bookmark) -> Entry? {
 
 // Reads the game that begins at the scanner, or else moves on to where reading resumes.
 fn judge(edit scanner: Scanner) -> Verdict {
+  claim scanner.goes_on_from(old scanner)
+  claim scanner.at > old scanner.at or scanner.left() == 0
+
   var ahead = scanner
   replayed = reader.read_one(edit ahead) catch refusal {
     tags = reader.accepted_tags(scanner)

@@ -76,7 +76,7 @@ pub spec fn has_nothing_to_read(text: [u8], from: Size, to: Size) -> Bool {
 }
 
 // There's no blank or dot to skip.
-spec fn Scanner.is_at_token(self) -> Bool {
+pub spec fn Scanner.is_at_token(self) -> Bool {
   rest = @text[@at..]
   not (rest.first() is some(byte) and blanks.has(byte))
     and not rest.starts_with("\u{a0}")
