@@ -10,7 +10,7 @@ other pieces. The caller keeps the files.
     dist/archive clean test/scores/typed.pdn
 
 [archive.c](hosts/c/archive.c) is a small caller. Its other commands are `expand`, which writes
-every route, `positions` and `players`.
+every route, `positions`, `players` and [`sift`](#sift-a-collection).
 
 ## Call it
 ```c
@@ -44,6 +44,7 @@ Each name below begins with `draughts_`, and dist/c/draughts.h has the details.
 | Call | Gives |
 |-|-|
 | `read_game`, `read_next_game` | The game in a text, or the next one in a collection. A refusal has a reason, a line, a column and a message. |
+| `Bookmark_new`, `read_next_entry` | The next entry in a collection, even after a refusal. It has a number, the bytes that it covers, and a game or else a refusal and tags. |
 | `write_game` | The clean score, with routes `when_needed` or `always` |
 | `Game_tag`, `Game_all_tags`, `Game_outcome` | The players, the event and the result |
 | `Game_starting_position`, `Game_all_plies` | Each move's route, the pieces that it removes, and the positions before and after |
@@ -51,10 +52,10 @@ Each name below begins with `draughts_`, and dist/c/draughts.h has the details.
 | `Position_piece_on`, `to_fen` | What stands on the board |
 
 Text has a size and no zero byte after it. Plies, items and `Game_tag`'s value are borrowed from
-their game. Free every other text, list, game or problem with its `drop_` function. A bad score is
-only refused, but a bad argument, such as square 51, aborts the process. So does running out of
-memory, unless the call is inside `draughts_TRY`. Leave a call about 1 MB of stack, however deep
-its variations go.
+their game. Free every other text, list, game, problem or entry with its `drop_` function, which
+frees what it holds too. A bad score is only refused, but a bad argument, such as square 51, aborts
+the process. So does running out of memory, unless the call is inside `draughts_TRY`. Leave a call
+about 1 MB of stack, however deep its variations go.
 
 ## What it reads
 | Part | Examples |
@@ -91,6 +92,51 @@ No rule catches every slip. These are read with no warning, and can put a wrong 
 So check that a file is whole before you read it, and end every game with its result. When a Result
 tag after the moves does lead to a refusal, its own game has already been handed over without it.
 
+## Sift a collection
+    dist/archive sift round1.pdn to_mend.pdn > filed.pdn
+
+This prints each good game as `clean` does, and copies every other entry, byte for byte, to the new
+file to_mend.pdn. On standard error it reports each of those, with its place in the whole file, and
+then gives the counts:
+
+    round1.pdn:6:19: game 2 (B - C): 33-29 is illegal: White has to play 28x19
+    3 filed, 1 set aside
+
+It exits with 0 if nothing was set aside, and else with 1. It exits with 2, having printed no game
+and changed no file, if it can't read the first file, or the second exists or can't be made. It also
+exits with 2 if a write fails, and then either output may be incomplete.
+
+Games are judged as they are by `clean`, so the slips above get through here too. After a refusal,
+reading resumes at the first line below the refusal's that begins with `[`, has a blank line just
+above it, and whose nearest line above that isn't blank doesn't end with `]`. Blanks at either end
+of a line don't count, and nor does a blank line inside a comment. In this search a `{` opens nothing
+if it's in a tag's value or a `%` or `;` comment, or if it meets another `{`, or the end of the text,
+before its `}`. If there's no such line, all the rest is set aside.
+
+Damaged text can't show for sure where its game ends, so that rule can be wrong in three ways.
+
+**It sets a good game aside,** in the entry of a bad one before it, and with no report of its own:
+- If the good game has no tags, or no blank line before them.
+- If a comment stands between that blank line and its first tag.
+- If the last line before that blank line ends with `]`, as a game with only tags does, or a tag
+  after the moves, or `% see [1]`.
+- If the refusal is at the good game's first tag, as it is after a `1.` that no move follows.
+- If a `}` was forgotten before it, and the next brace is a `}` that's in it or after it.
+
+**It parts a comment from its game** if the comment introduces the game where reading resumes, and a
+blank line stands between the two. The comment is set aside, and the game is filed without it.
+
+**It can file part of a bad game,** if below the refusal that game has a blank line and then a `[`:
+- Among its tags, if the line before the blank one doesn't end with `]`, as a broken tag or a comment
+  may not. The rest is filed without the earlier tags.
+- In a comment that lacks a brace, holds a `{` or is cut off. A game that's quoted there is filed as
+  if it had been played.
+- At a tag among or after its moves. That tag begins an entry, which takes what follows.
+
+As with `clean`, a tag among the moves also ends a game, so the moves before it are filed if they're
+good. To be safe, keep each game's tags together above its moves, end it with its result, and put a
+blank line before the next game's first tag.
+
 ## What's proved and what's tested
 The proofs judge the code by three statements that never run: [the rules](src/rules.stet) in rows
 and columns, [what brackets mean](src/lines.stet), and [what a clean score says](src/score.stet).
@@ -118,6 +164,9 @@ Proved, for every position and every game:
 - Reading any bytes, and writing any game, ends without a panic, given enough memory and stack. Each
   game that's read from a collection moves the offset on, and a refusal leaves it alone. It says that
   there are no more games only if no tag, move or comment comes after the offset.
+- Sifting any bytes ends without a panic too. The entries are numbered in order, none is empty, and
+  their bytes, joined in order, give back the text. A text has no entries only if it has no tag, move
+  or comment.
 
 **The proofs don't cover turning text into moves, brackets, comments and tags, nor where the writer
 puts spaces and line breaks.** So the round trip of a whole text is tested and not proved, on
@@ -132,10 +181,15 @@ Also only tested:
   tag to their final result.
 - A refusal's reason, line, column and message. The place is checked on generated scores that are
   cut off at every token and inside it, or have a stray token, an illegal move or damaged bytes.
+- Which entries are set aside, their refusals and tags, and where reading resumes. On damaged
+  collections and jumbled text, the games, refusals and bytes agree with a plain model that uses
+  `read_next_game`. Among generated clean scores, each move in turn is made illegal, and costs its own
+  game and no other.
+- That sifting takes time in step with the text's size, on collections with 100,000 refusals.
 - Which route is written when several remove the same pieces.
 - The C callers, which run under sanitizers, and on very large scores with a small stack.
 
 Checked at run time: the stack, and the arguments that C passes.
 
 A collection of 100,000 random games (56 MB, nine million moves) is read and rewritten in about
-twelve seconds.
+twelve seconds. One of 100,000 short games that are all refused is sifted in under a second.

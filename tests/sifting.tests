@@ -253,3 +253,25 @@ test "among clean scores, an illegal move costs its own game and no other" (seed
     }
   }
 }
+
+const illegal = "[White \"A\"]\n1. 32-29"
+
+test "README.md's good games that are set aside" {
+  between = each(" *\n", " *\n\n\{a}\n", " *\n\n\{a} ", "\n[Result \"*\"]\n\n", " * % see [1]\n\n")
+  expect_verdicts(["{illegal}{between}{good}"], ["2:4 White=A"])
+  expect_verdicts(["{illegal} *\n\n1. 33-28 *"], ["2:4 White=A"])
+  expect_verdicts(["1.\n\n{good}"], ["3:1"])
+  expect_verdicts(["{illegal} \{a *\n\n{good} ;}"], ["2:4 White=A"])
+}
+
+test "README.md's comment that's parted from its game" {
+  expect_verdicts(["{illegal} *\n\n\{Round 2}\n\n", good], ["2:4 White=A", "filed"])
+}
+
+test "README.md's parts of a bad game that are filed" {
+  broken = each("[Event \"a\"", "[Event a] \{b}")
+  expect_verdicts(["{broken}\n\n", good], ["1:1", "filed"])
+  expect_verdicts(["1. 32-28 \{as in\n\n", good], ["1:10", "filed"])
+  expect_verdicts(["{illegal}\n\n", "[Result \"2-0\"] 2-0"], ["2:4 White=A", "filed"])
+  expect_verdicts(["1. 32-28\n", "[White \"A\"] 19-23 *"], ["filed", "2:13 White=A"])
+}
