@@ -138,6 +138,8 @@ pub fn Scanner.peek_byte(edit self) -> u8? {
   @skip_blanks()
   while @eat_dots() {
     decreases @left()
+
+    // Only dots and blanks have been skipped.
     invariant has_nothing_to_read(@text, old @at, @at)
 
     @skip_blanks()
@@ -413,6 +415,8 @@ fn Scanner.skip_blanks(edit self) {
 
   loop {
     decreases @left()
+
+    // Only blanks have been skipped.
     invariant has_nothing_to_read(@text, old @at, @at)
 
     @at = @text.skip(@at, blanks)
