@@ -1,7 +1,10 @@
 # Notes
 
 ## Open questions
-None.
+- Should setting Result be able to correct a game's finished result? For now that's refused, since
+  the result that was read would be lost (rule 5).
+- Should setting FEN replay a game's moves from another position, if they're legal there too? For now
+  that's refused, since the score would no longer give the positions that were read (rule 4).
 
 ## Rules that always hold
 1. A move is accepted only if it's legal in the position reached, in a variation too.
@@ -21,6 +24,8 @@ None.
 11. Among clean scores that have tags and are parted by blank lines, an illegal move costs its own
     game and no other when they're sifted, and no part of that game is filed.
 12. Sifting takes time in step with the text's size, however many games are refused.
+13. Setting a tag leaves every other tag as it was, and in the same order.
+14. A refusal to set a tag leaves the game just as it was.
 
 ## Other rules
 - The notation is PDN, with the squares numbered 1 to 50 and White moving first.
@@ -79,3 +84,11 @@ None.
   points, and isn't changed by a result after the moves.
 - If a write fails, even to a closed pipe or to standard error, `sift` stops and gives no counts. It
   leaves ASIDE, which may be incomplete.
+- A tag is only set if the written score would give it back. So its value has to be UTF-8 with no LF
+  or CR, and a FEN or a GameType has to be one that can be read.
+- Once a game has a move, a FEN that's set has to give the position that it starts from, however it's
+  spelled. A game with no moves takes any FEN, and then starts from that position.
+- A Result that's set is written in draughts points, and gives an unfinished game its final result. A
+  finished game refuses another result, and `*` too, even if its result came only from its tag. Any
+  other value, such as "4-6" or an empty one, is kept, and leaves the final result alone.
+- `tag` judges its name and value for each game, so a file with no games never refuses them.
