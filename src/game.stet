@@ -1,7 +1,8 @@
 // A game that has been replayed.
 
 import ./board { Position, Square, Squares }
-import ./header { Header }
+import ./fen
+import ./header { BadTag, Header }
 import ./lines { Nesting }
 import ./moves { Move }
 import ./notation { Notation, Refusal }
@@ -102,6 +103,22 @@ export fn Game.tag(self, name: Str) -> Str? { @header.value(name) }
 
 // Returns the tags, in the order that they were typed.
 export fn Game.all_tags(self) -> List<Tag> { @header.tags() }
+
+// Gives a tag a new value in its place, or else adds it after the last. The value has no quotes or
+// escapes, and the game keeps its own copy. If it's refused, the game is as it was, and you free
+// the refusal. It takes bytes, since a call from C would abort if it were given a Str that isn't
+// UTF-8.
+export fn Game.set_tag(edit self, name: [u8], value: [u8]) fails BadTag {
+  tag = header.to_tag(name, value)
+  if tag.name == "FEN"
+      and not @plies.is_empty()
+      and fen.parse(tag.value) is some(start)
+      and start != @starting_position() {
+    fail BadTag { message: "this game's moves were played from another position" }
+  }
+
+  @header.set(tag)
+}
 
 // Returns the result, from the end of the score or from its Result tag.
 export fn Game.outcome(self) -> Outcome { @header.outcome }

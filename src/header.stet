@@ -4,7 +4,27 @@ import ./board { Position }
 import ./fen
 import ./tokens { Outcome, Tag }
 
+// Why a tag was refused. `message` is for the typist.
 pub data BadTag { message: Text }
+
+// Makes a tag from a caller's bytes, unless a score couldn't hold it.
+pub fn to_tag(name: [u8], value: [u8]) -> Tag fails BadTag {
+  if not tokens.is_tag_name(name) {
+    fail BadTag {
+      message: "a tag's name needs one or more ASCII letters, digits or _, and nothing else",
+    }
+  }
+
+  if tokens.has_line_end(value) {
+    fail BadTag { message: "a tag's value can't hold a line break" }
+  }
+
+  Tag { name: decode(name), value: decode(value) }
+}
+
+fn decode(bytes: [u8]) -> Text {
+  bytes.utf8() else fail BadTag { message: "this tag isn't in UTF-8" }
+}
 
 pub type Header {
   values: Map<Text, Text> = Map(),
@@ -24,6 +44,17 @@ pub fn Header.tags(self) -> List<Tag> { @values.map((name, value) => Tag { name,
 // A tag that's refused isn't kept.
 pub fn Header.add(edit self, take tag: Tag) fails BadTag {
   if @values.has(tag.name) { fail BadTag { message: "there's already a {tag.name} tag" } }
+  @set(tag)
+}
+
+// Replaces the value of the tag that has this name, or else adds the tag after the last.
+pub fn Header.set(edit self, take tag: Tag) fails BadTag {
+  // Even * is refused for a finished game, since reading would put the result back in its place.
+  stated = if tag.name == "Result" { tokens.parse_outcome(tag.value) } else { none }
+  if stated is some(outcome) and @outcome != :unknown and @outcome != outcome {
+    fail BadTag { message: "this game's result is {@outcome.points}" }
+  }
+
   if tag.name == "GameType" and tag.value.cut(',').0.trim() != international {
     fail BadTag { message: "only international draughts, GameType 20, can be read" }
   }
@@ -35,7 +66,7 @@ pub fn Header.add(edit self, take tag: Tag) fails BadTag {
   @values[tag.name] = tag.value
 
   // A result in some other system of points stays as it was typed.
-  if tag.name == "Result" and tokens.parse_outcome(tag.value) is some(outcome) { @settle(outcome) }
+  if stated is some(outcome) { @settle(outcome) }
 }
 
 const international = "20"

@@ -101,6 +101,12 @@ const braces = ascii_set("\{}")
 const judgments = ascii_set("!?")
 const name_bytes = ascii_set_where(c => c is 'A'..='Z' | 'a'..='z' | '0'..='9' | '_')
 
+pub fn is_tag_name(name: [u8]) -> Bool {
+  not name.is_empty() and name.all(byte => name_bytes.has(byte))
+}
+
+pub fn has_line_end(text: [u8]) -> Bool { text.find_in(line_ends) is not none }
+
 // Returns whether the next token begins on a later line.
 pub fn Scanner.is_at_line_end(self) -> Bool {
   var ahead = self

@@ -1,4 +1,4 @@
-// Checks what a C program sees of a game, a refusal and an entry.
+// Checks what a C program sees of a game, a refusal, an entry and a tag that it sets.
 #undef NDEBUG
 #include <assert.h>
 #include <stdlib.h>
@@ -9,8 +9,12 @@
 #define SAYS(text, expected) \
   ((text).size == strlen(expected) && memcmp((text).data, expected, (text).size) == 0)
 
+static draughts_Bytes bytes_of(const char *text) {
+  return (draughts_Bytes){(const uint8_t *)text, strlen(text)};
+}
+
 static draughts_GameOrProblem read_string(const char *text) {
-  return draughts_read_game((draughts_Bytes){(const uint8_t *)text, strlen(text)});
+  return draughts_read_game(bytes_of(text));
 }
 
 static void test_a_game(void) {
@@ -99,9 +103,55 @@ static void test_entries(void) {
   assert(!draughts_read_next_entry((draughts_Bytes){NULL, 0}, &bookmark).is_some);
 }
 
+static void test_a_game_keeps_its_own_copy_of_a_tag(void) {
+  draughts_GameOrProblem read = read_string("[White \"Baba Si\"] 1. 32-28 *");
+  assert(read.kind == draughts_GameOrProblem_ok);
+
+  // One tag is replaced, and one is added.
+  const char *names[] = {"White", "Annotator"};
+  for (size_t i = 0; i < 2; i++) {
+    char name[16], value[] = "Baba Sy";
+    strcpy(name, names[i]);
+    draughts_NothingOrBadTag set = draughts_Game_set_tag(&read.ok, bytes_of(name), bytes_of(value));
+    assert(set.kind == draughts_NothingOrBadTag_ok);
+    memset(name, 'x', sizeof name);
+    memset(value, 'x', sizeof value);
+
+    draughts_Str asked = {names[i], strlen(names[i])};
+    draughts_StrOrNone tag = draughts_Game_tag(&read.ok, asked);
+    assert(tag.is_some && SAYS(tag.value, "Baba Sy"));
+  }
+  draughts_drop_Game(&read.ok);
+}
+
+static void test_tags_that_are_refused(void) {
+  const char *clean = "[White \"A\"]\n\n1. 32-28 *\n";
+  draughts_GameOrProblem read = read_string(clean);
+  assert(read.kind == draughts_GameOrProblem_ok);
+
+  draughts_Bytes tags[][2] = {
+      {bytes_of("White Club"), bytes_of("Diaraf")},
+      {{NULL, 0}, {NULL, 0}},
+      {bytes_of("Thi\xe8s"), bytes_of("Diaraf")},
+      {bytes_of("White"), bytes_of("S\xe8ne")},
+  };
+  for (size_t i = 0; i < sizeof tags / sizeof *tags; i++) {
+    draughts_NothingOrBadTag set = draughts_Game_set_tag(&read.ok, tags[i][0], tags[i][1]);
+    assert(set.kind == draughts_NothingOrBadTag_failed && set.failed.message.size > 0);
+    draughts_drop_BadTag(&set.failed);
+
+    draughts_Text score = draughts_write_game(&read.ok, draughts_Routes_when_needed);
+    assert(SAYS(score, clean));
+    draughts_drop_Text(&score);
+  }
+  draughts_drop_Game(&read.ok);
+}
+
 int main(void) {
   test_a_game();
   test_refusals();
   test_a_score_that_is_cut_off();
   test_entries();
+  test_a_game_keeps_its_own_copy_of_a_tag();
+  test_tags_that_are_refused();
 }
