@@ -1,9 +1,12 @@
 // Setting a tag on a game that has been read.
 
+import random
 import /draughts { read_game, write_game }
 import /src/fen
 import /src/game { Game }
 import /src/header { BadTag }
+import /src/tokens { Outcome, Tag }
+import /src/typist { Contents, Typist, contents }
 
 // Returns the clean score with the tag set, which has to read back as the same game.
 fn tagged(typed: Str, name: Str, value: Str) -> Text {
@@ -117,4 +120,79 @@ test "a finished game keeps its result, whatever Result it's given" {
   for (value, kept) in [("1-0", "2-0"), ("4-6", "4-6"), ("", "")] {
     expect tagged(typed, "Result", value) == "[Result \"{kept}\"]\n\n1. 32-28 2-0\n"
   }
+}
+
+const names: List<Text> = ["White", "white", "Round", "Result", "FEN", "GameType", "A b", ""]
+
+const values: List<Text> = [
+  "",
+  "20",
+  "*",
+  "2-0",
+  "0-1",
+  "½-½",
+  "4-6",
+  "W:W31-50:B1-20",
+  "B:W32:B19",
+  `"Le Lion" \`,
+  "] \{ %",
+  "two\nlines",
+]
+
+table outcome_meant(value: Str) -> Outcome? {
+  "*"   => :unknown
+  "2-0" => :white_won
+  "0-1" => :black_won
+  "½-½" => :drawn
+  else  => none
+}
+
+// A plain model of setting a tag, which returns none for a refusal.
+fn with_tag(before: Contents, name: Str, value: Str) -> Contents? {
+  if name is "A b" | "" or value.has('\n') or (name == "GameType" and value != "20") { return none }
+
+  var after = before, tag = Tag { name, value }
+  if name == "FEN" {
+    after.start = try fen.parse(value)
+    if before.steps.first() is some(step) and step.before != after.start { return none }
+  }
+
+  if name == "Result" and outcome_meant(value) is some(outcome) {
+    if not [:unknown, outcome].has(before.outcome) { return none }
+    after.outcome = outcome
+    tag.value = outcome.points
+  }
+
+  if after.tags.find_where(other => other.name == name) is some(at) {
+    after.tags[at] = tag
+  } else {
+    after.tags.push(tag)
+  }
+
+  after
+}
+
+test "tags that are set in turn agree with a plain model, and the score reads back" (seed: u64) {
+  var typed = Typist { rng: random.new(seed) }, rng = random.new(seed)
+  var expected = typed.type_collection(1)[0], changed = read_game(typed.text)
+  for _ in 0..30 {
+    name = names[rng.below(names.size)]
+    value = values[rng.below(values.size)]
+    if with_tag(expected, name, value) is some(after) {
+      changed.set_tag(name, value)
+      expected = after
+    } else {
+      expect changed.set_tag(name, value) fails BadTag { .. }
+    }
+
+    expect contents(changed) == expected
+    expect contents(read_game(write_game(changed, :when_needed))) == expected
+  }
+}
+
+test "any value on one line is kept, and any other is refused" (value: Text) {
+  if value.has('\n') or value.has('\r') { expect refusal("32-28", "Event", value) is not none }
+
+  line = value.replace("\n", "").replace("\r", "")
+  expect read_game(tagged("32-28", "Event", line)).tag("Event") == line
 }
