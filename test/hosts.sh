@@ -46,11 +46,16 @@ expect_failure 1 "$work/bad:2:4: 47x36 is ambiguous: write 47x38x24x13x36 or 47x
   clean "$work/bad"
 expect_failure 1 "$work/missing: No such file or directory" clean "$work/missing"
 usage="usage: archive clean|expand|positions|players FILE
-       archive sift FILE ASIDE"
+       archive sift FILE ASIDE
+       archive tag FILE NAME VALUE"
 expect_failure 2 "$usage" tidy "$work/bad"
 expect_failure 2 "$usage" sift "$work/bad"
+expect_failure 2 "$usage" tag "$work/bad" Round
+expect_failure 2 "$usage" tag "$work/bad" Event Dakar Open
+expect_failure 1 "$work/missing: No such file or directory" tag "$work/missing" Round 3
 
 python3 hosts/c/test_sift.py $archive
+python3 hosts/c/test_tag.py $archive
 
 # A small stack shows that deep variations don't use it up.
 (ulimit -s 512 && python3 hosts/c/test_large.py $archive)

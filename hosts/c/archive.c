@@ -60,10 +60,31 @@ static Printer *find_printer(const char *command) {
   return NULL;
 }
 
-// Prints each game up to the first that's refused, and returns whether they were all good.
-static bool print_games(const char *path, draughts_Bytes text, Printer *print) {
+typedef struct {
+  const char *name, *value;
+} NewTag;
+
+static draughts_Bytes bytes_of(const char *text) {
+  return (draughts_Bytes){(const uint8_t *)text, strlen(text)};
+}
+
+// Returns whether the tag was set. If not, it says why.
+static bool set_tag(const char *path, int64_t number, draughts_Game *game, const NewTag *tag) {
+  draughts_NothingOrBadTag set =
+      draughts_Game_set_tag(game, bytes_of(tag->name), bytes_of(tag->value));
+  if (set.kind == draughts_NothingOrBadTag_ok) return true;
+
+  draughts_Text *message = &set.failed.message;
+  fprintf(stderr, "%s: game %" PRId64 ": %.*s\n", path, number, (int)message->size, message->data);
+  draughts_drop_BadTag(&set.failed);
+  return false;
+}
+
+// Prints each game up to the first that's refused, and returns whether they were all good. Unless
+// `tag` is NULL, it's set in each game first.
+static bool print_games(const char *path, draughts_Bytes text, const NewTag *tag, Printer *print) {
   int64_t offset = 0;
-  for (;;) {
+  for (int64_t number = 1;; number++) {
     draughts_GameOrNoneOrProblem next = draughts_read_next_game(text, &offset);
     if (next.kind == draughts_GameOrNoneOrProblem_failed) {
       draughts_Problem *problem = &next.failed;
@@ -74,8 +95,10 @@ static bool print_games(const char *path, draughts_Bytes text, Printer *print) {
     }
     if (!next.ok.is_some) return true;
 
-    print(&next.ok.value);
+    bool is_good = !tag || set_tag(path, number, &next.ok.value, tag);
+    if (is_good) print(&next.ok.value);
     draughts_drop_Game(&next.ok.value);
+    if (!is_good) return false;
   }
 }
 
@@ -198,28 +221,37 @@ static int sift(const char *path, const char *aside_path) {
   return counts.set_aside == 0 ? 0 : 1;
 }
 
-int main(int argc, char **argv) {
-  if (argc == 4 && strcmp(argv[1], "sift") == 0) return sift(argv[2], argv[3]);
-
-  Printer *print = argc == 3 ? find_printer(argv[1]) : NULL;
-  if (!print) {
-    fputs("usage: archive clean|expand|positions|players FILE\n", stderr);
-    fputs("       archive sift FILE ASIDE\n", stderr);
-    return 2;
-  }
-
+// Returns the exit code.
+static int print_file(const char *path, const NewTag *tag, Printer *print) {
   size_t size;
-  uint8_t *data = read_file(argv[2], &size);
+  uint8_t *data = read_file(path, &size);
   if (!data) {
-    perror(argv[2]);
+    perror(path);
     return 1;
   }
 
-  bool is_good = print_games(argv[2], (draughts_Bytes){data, size}, print);
+  bool is_good = print_games(path, (draughts_Bytes){data, size}, tag, print);
   free(data);
   if (fflush(stdout) != 0 || ferror(stdout)) {
     perror("can't write the output");
     return 1;
   }
   return is_good ? 0 : 1;
+}
+
+int main(int argc, char **argv) {
+  if (argc == 4 && strcmp(argv[1], "sift") == 0) return sift(argv[2], argv[3]);
+  if (argc == 5 && strcmp(argv[1], "tag") == 0) {
+    return print_file(argv[2], &(NewTag){.name = argv[3], .value = argv[4]}, print_clean);
+  }
+
+  Printer *print = argc == 3 ? find_printer(argv[1]) : NULL;
+  if (!print) {
+    fputs("usage: archive clean|expand|positions|players FILE\n", stderr);
+    fputs("       archive sift FILE ASIDE\n", stderr);
+    fputs("       archive tag FILE NAME VALUE\n", stderr);
+    return 2;
+  }
+
+  return print_file(argv[2], NULL, print);
 }

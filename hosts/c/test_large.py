@@ -24,16 +24,23 @@ CASES = [
 ]
 
 
-def run(command, score):
+def run(command, score, *args):
     with tempfile.NamedTemporaryFile() as file:
         file.write(score)
         file.flush()
-        return subprocess.check_output([sys.argv[1], command, file.name], timeout=120)
+        return subprocess.check_output([sys.argv[1], command, file.name, *args], timeout=120)
 
 
 for name, text, move_count in CASES:
     typed = text.encode()
     positions = run("positions", typed)
     assert positions.count(b"\n") == move_count, name
-    for command in ["clean", "expand"]:
-        assert run("positions", run(command, typed)) == positions, name
+    scores = {command: run(command, typed) for command in ["clean", "expand"]}
+    for score in scores.values():
+        assert run("positions", score) == positions, name
+
+    # Each game gains one line, and a blank one too if it had no tags.
+    tagged = run("tag", typed, "Event", "Dakar")
+    line = b'[Event "Dakar"]\n'
+    assert tagged.count(line) == run("players", typed).count(b"\n"), name
+    assert tagged.replace(line, b"").lstrip(b"\n") == scores["clean"], name
