@@ -7,6 +7,7 @@ import ./lines { Nesting }
 import ./moves { Move }
 import ./notation { Notation, Refusal }
 import ./rules
+import ./score
 import ./tokens { Outcome, Tag }
 
 // One side's move, with its whole route and the positions on each side of it.
@@ -109,6 +110,45 @@ export fn Game.all_tags(self) -> List<Tag> { @header.tags() }
 // the refusal. It takes bytes, since a call from C would abort if it were given a Str that isn't
 // UTF-8.
 export fn Game.set_tag(edit self, name: [u8], value: [u8]) fails BadTag {
+  claim never panics
+  claim terminates
+  claim if fails { identical(self, old self) }
+
+  // Every tag keeps its place, every other keeps its value, and only a new one is added.
+  spec before = (old self).all_tags()
+  spec is_new = every kept in before { kept.name.bytes != name }
+  claim if succeeds {
+    @all_tags().size == before.size + (if is_new { 1 } else { 0 })
+  }
+
+  claim every at, kept in before {
+    @all_tags().get(at) is some(now)
+      and now.name == kept.name
+      and (kept.name.bytes == name or now.value == kept.value)
+  }
+
+  // The tag has the value, unless that's a result, which may be put in draughts points.
+  claim if succeeds {
+    any now in @all_tags() {
+      now.name.bytes == name
+        and (now.value.bytes == value or (now.name == "Result" and now.value == @outcome().points))
+    }
+  }
+
+  // No move, position, comment or finished result is lost.
+  claim identical(@plies, old @plies) and identical(@items, old @items)
+  claim @starting_position() == (old self).starting_position()
+    or (name == "FEN".bytes and @plies.is_empty())
+  claim @outcome() == (old self).outcome()
+    or (name == "Result".bytes and (old self).outcome() == :unknown)
+
+  // Only the three tags that say something about the moves are refused for any other reason.
+  claim if not score.can_hold_tag(name, value) {
+    fails
+  } else {
+    succeeds or name == "FEN".bytes or name == "GameType".bytes or name == "Result".bytes
+  }
+
   tag = header.to_tag(name, value)
   if tag.name == "FEN"
       and not @plies.is_empty()

@@ -21,6 +21,14 @@ pub spec fn of_tag(tag: Tag) -> [u8] {
   "[" + tag.name + ` "` + tag.value.bytes.replace(`\`, `\\`).replace(`"`, `\"`) + `"]`
 }
 
+// A tag's name is one ASCII word, and its value is one line of UTF-8.
+pub spec fn can_hold_tag(name: [u8], value: [u8]) -> Bool {
+  name.size > 0
+    and (every byte in name { byte is 'A'..='Z' | 'a'..='z' | '0'..='9' | '_' })
+    and (every byte in value { byte != '\n' and byte != '\r' })
+    and value.utf8() is not none
+}
+
 pub spec fn of_items(items: [Item], plies: [Ply], routes: Routes) -> [u8] {
   item = items.last() else return []
   earlier = items[..items.size - 1]
