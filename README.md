@@ -10,7 +10,7 @@ other pieces. The caller keeps the files.
     dist/archive clean test/scores/typed.pdn
 
 [archive.c](hosts/c/archive.c) is a small caller. Its other commands are `expand`, which writes
-every route, `positions`, `players` and [`sift`](#sift-a-collection).
+every route, `positions`, `players`, [`sift`](#sift-a-collection) and [`tag`](#set-a-tag).
 
 ## Call it
 ```c
@@ -47,15 +47,17 @@ Each name below begins with `draughts_`, and dist/c/draughts.h has the details.
 | `Bookmark_new`, `read_next_entry` | The next entry in a collection, even after a refusal. It has a number, the bytes that it covers, and a game or else a refusal and tags. |
 | `write_game` | The clean score, with routes `when_needed` or `always` |
 | `Game_tag`, `Game_all_tags`, `Game_outcome` | The players, the event and the result |
+| `Game_set_tag` | The game with [one tag set](#set-a-tag), or else a `BadTag` with a message |
 | `Game_starting_position`, `Game_all_plies` | Each move's route, the pieces that it removes, and the positions before and after |
 | `Game_all_items` | The moves, marks, comments and brackets, in order |
 | `Position_piece_on`, `to_fen` | What stands on the board |
 
 Text has a size and no zero byte after it. Plies, items and `Game_tag`'s value are borrowed from
-their game. Free every other text, list, game, problem or entry with its `drop_` function, which
-frees what it holds too. A bad score is only refused, but a bad argument, such as square 51, aborts
-the process. So does running out of memory, unless the call is inside `draughts_TRY`. Leave a call
-about 1 MB of stack, however deep its variations go.
+their game, until it's freed or passed to `Game_set_tag`. So copy a tag's value before you set it on
+the same game. Free every other text, list, game, problem, bad tag or entry with its `drop_`
+function, which frees what it holds too. A bad score or tag is only refused, but a bad argument, such
+as square 51, aborts the process. So does running out of memory, unless the call is inside
+`draughts_TRY`. Leave a call about 1 MB of stack, however deep its variations go.
 
 ## What it reads
 | Part | Examples |
@@ -137,6 +139,27 @@ As with `clean`, a tag among the moves also ends a game, so the moves before it 
 good. To be safe, keep each game's tags together above its moves, end it with its result, and put a
 blank line before the next game's first tag.
 
+## Set a tag
+    dist/archive tag round1.pdn Event "Dakar Open" > tagged.pdn
+
+This sets the tag in each game, and prints the game as `clean` does. It doesn't change the file. A
+tag that's there gets the new value and keeps its place, and a new one goes after the last. Names are
+case-sensitive. The value has no quotes or escapes of its own, and may be empty.
+
+A tag is refused, and the game left as it was, if:
+- Its name is empty, or has anything but ASCII letters, digits and `_`.
+- Its value has a line break, or isn't in UTF-8.
+- It's a GameType other than 20.
+- It's a FEN that isn't a possible position, or isn't the one that the game's moves were played from.
+- It's a Result that gives another result, or `*`, to a finished game. An unfinished game takes any
+  result, which becomes its final result too, in draughts points.
+
+`tag` then stops without printing that game, says why, and exits with 1:
+
+    round1.pdn: game 2: this game's result is 0-2
+
+A game that can't be read stops it as it stops `clean`, and its other exit codes are `clean`'s too.
+
 ## What's proved and what's tested
 The proofs judge the code by three statements that never run: [the rules](src/rules.stet) in rows
 and columns, [what brackets mean](src/lines.stet), and [what a clean score says](src/score.stet).
@@ -167,6 +190,13 @@ Proved, for every position and every game:
 - Sifting any bytes ends without a panic too. The entries are numbered in order, none is empty, and
   their bytes, joined in order, give back the text. A text has no entries only if it has no tag, move
   or comment.
+- Setting a tag ends without a panic, whatever bytes it's given, and a refusal leaves the game just as
+  it was. Otherwise the tag keeps its place or is added last, and every other tag keeps its place and
+  its value. The tag has the value that was given, but a Result may have the game's result in draughts
+  points instead.
+- Setting a tag never changes a move, its positions, a mark, a comment, a variation or a finished
+  result. A bad name is always refused, and so is a value that has a line break or isn't in UTF-8. No
+  other tag is refused, unless it's a FEN, a GameType or a Result.
 
 **The proofs don't cover turning text into moves, brackets, comments and tags, nor where the writer
 puts spaces and line breaks.** So the round trip of a whole text is tested and not proved, on
@@ -186,6 +216,8 @@ Also only tested:
   `read_next_game`. Among generated clean scores, each move in turn is made illegal, and costs its own
   game and no other.
 - That sifting takes time in step with the text's size, on collections with 100,000 refusals.
+- Which FEN, GameType or Result may be set, what it does to the game, and that a score reads back
+  after a tag is set. Runs of tags on generated games agree with a plain model.
 - Which route is written when several remove the same pieces.
 - The C callers, which run under sanitizers, and on very large scores with a small stack.
 
