@@ -175,18 +175,18 @@ Proved, for every position and every game:
 - Every move in a game is legal in the position reached. A variation starts from the position before
   the move that it replaces, and the outer line then goes on from that move. The moves' numbers go
   up by one after each of Black's moves.
-- A move's squares are refused as illegal just when no legal move fits them, and as ambiguous just
-  when two fit that remove different pieces. That covers partial routes. Given those squares, the
-  replay fails in just those two cases, and otherwise adds that move to the game.
+- A move is illegal just when no legal move fits its squares and its `-` or `x`. It's ambiguous just
+  when two fit that remove different pieces. Any other move is added to the game, whether it has all
+  of its route, some or none.
 - Apart from its spaces and line breaks, a written score is the game's tags, then its moves, marks,
-  comments and brackets in order, then its result. With `when_needed`, a capture has its route just
-  when another legal move in its own position has the same endpoints and removes different pieces.
-  Two such captures never get the same squares.
-- When a game's moves, abbreviated that way or in full, are replayed with its brackets, none is
-  refused and every position comes back, in the variations too.
-- Reading any bytes, and writing any game, ends without a panic, given enough memory and stack. Each
-  game that's read from a collection moves the offset on, and a refusal leaves it alone. It says that
-  there are no more games only if no tag, move or comment comes after the offset.
+  comments and brackets in order, then its result.
+- With `when_needed`, a capture is written with its route just when another legal move in its position
+  has the same endpoints and removes different pieces. Two such captures never get the same squares.
+- If a game's moves, short or in full, are replayed with its brackets from the same starting position,
+  none is refused and every position comes back, in the variations too.
+- Reading any bytes, and writing any game, ends without a panic, given enough memory and stack.
+- Each game that's read from a collection moves the offset on, and a refusal leaves it alone.
+  `read_next_game` says that there are no more games only if no tag, move or comment is left.
 - Sifting any bytes ends without a panic too. The entries are numbered in order, none is empty, and
   their bytes, joined in order, give back the text. A text has no entries only if it has no tag, move
   or comment.
@@ -194,13 +194,15 @@ Proved, for every position and every game:
   it was. Otherwise the tag keeps its place or is added last, and every other tag keeps its place and
   its value. The tag has the value that was given, but a Result may have the game's result in draughts
   points instead.
-- Setting a tag never changes a move, its positions, a mark, a comment, a variation or a finished
-  result. A bad name is always refused, and so is a value that has a line break or isn't in UTF-8. No
+- Setting a tag never changes a move, its positions, a mark, a comment, a variation, or the result
+  that ends a finished game. The Result tag can still disagree with that result, if it's set to a form
+  that the library doesn't know, such as `0-2 forfait`.
+- Setting a tag always refuses a bad name, and a value that has a line break or isn't in UTF-8. No
   other tag is refused, unless it's a FEN, a GameType or a Result.
 
-**The proofs don't cover turning text into moves, brackets, comments and tags, nor where the writer
-puts spaces and line breaks.** So the round trip of a whole text is tested and not proved, on
-generated games and collections with nested variations.
+**The proofs don't cover turning text into moves, brackets, comments and tags. Nor do they cover the
+spaces and line breaks that are written, even those inside a name or a comment.** So it's only tested
+that a whole written score reads back, on generated games and collections with nested variations.
 
 Also only tested:
 - FENs, results and the check of a typed move number.
