@@ -1,5 +1,49 @@
 # Reviews
 
+## 2027-01-08, a second look (e7ed114)
+**One bug was found.** Below, ⏎ is a line break.
+
+### Bug: a move with no last square takes the next move's number as that square
+- **Input:** `[FEN "W:W50:BK5"]⏎31. 50-44 5-⏎32. 44-40 2-0`. Black's move was left unfinished, as when
+  the score sheet can't be read.
+- **Right answer:** a refusal at `5-`. The king has nine moves, and the score doesn't say which was
+  played. Rule 2 of NOTES.md says that an unclear move is never guessed at, and README.md doesn't list
+  this among the slips that get through.
+- **What it did:** `clean` prints `31. 50-44 5-32 32. 44-40 2-0`, and exits with 0. `sift` files it, with
+  no warning. Nobody typed `5-32`, and the clean score shows no sign that anything was missing.
+
+It happens with a capture too, and on one line. `[FEN "W:W27,50:B17"]⏎27. 27-22 17x 28. 50-44 *` is
+printed with `17x28`, though the same moves are refused if they're numbered 26 and 27.
+
+It's rare. In 500 random games from the opening position, each of Black's moves that has a move after
+it lost its last square in turn. Of those 19,675 scores, 408 were filed. In 400 the number happened to
+be the missing square, and 8 got a move that wasn't played, such as `24-35` for `24-20`.
+
+### What else was tried
+All of it went through the released C library, and showed no other bug.
+- 4.5 million small slips in 120 full games: a byte added, changed or swapped, or up to six dropped.
+- 20,000 king captures, typed by a random route. Each written route removes the same pieces, and stops
+  just behind its victim where it goes straight on.
+- 300 collections that were sifted, and whose ASIDE was sifted again, mended and sifted once more, with
+  LF and CR LF. Every game was filed just once.
+- Running out of memory at each allocation inside `draughts_TRY`, heaps with a limit, null pointers with
+  a size of 0, a thread with a 64 KB stack, README.md's example, and a file of 4.3 GB.
+
+### For the owner to decide
+These add to the list in the review below. The first two give no warning.
+1. **A tag below the last game's result is filed as a game of its own.**
+   `[White "A"]⏎1. 32-28 19-23 2-0⏎[Annotator "X"]⏎` gives `2 filed, 0 set aside`, and A's game lacks the tag.
+2. **A `*` that's typed to mark a forced move ends the game,** so it hides a cut that falls just after it.
+   `[Result "2-0"]⏎1. 32-28 19-23 2. 28x19*` is filed as a whole win. If more moves follow, it's refused.
+3. **One invisible byte between games refuses the good game above it.** That may be a page break (0x0C),
+   or the 0x1A that ends an old DOS file. With a page break just before a game's first tag, `sift` sets
+   that game aside too.
+4. **A FEN that's only spelled another way is refused as not "a possible position".** So it is with
+   `31–35`, a no-break space before a `:`, or `:H0:F1` at the end. Moves may have that dash and that space.
+5. **NOTES.md says that a comment on a later line than the result goes with the next game,** but one that
+   follows a comment of several lines doesn't. In `1. 32-28 2-0 {won on⏎time} {b}⏎⏎1. 33-28 *`, the first
+   game gets `{b}`. The program's answer seems the better one.
+
 ## 2027-01-08, after setting a tag (7ce46d5)
 **No bug was found.** Below, ⏎ is a line break.
 
