@@ -297,6 +297,22 @@ test "½-½ is a draw, in the Result tag and after the moves" {
   expect read_game("[Result \"½-½\"]\n1. 32-28 2-0") fails Problem { reason: :bad_tag, .. }
 }
 
+test "a move with no last square doesn't take the next move's number for it" {
+  text = each(
+    "[FEN \"W:W50:BK5\"]\n31. 50-44 5-\n32. 44-40 2-0",
+    "[FEN \"W:W27,50:B17\"]\n27. 27-22 17x 28. 50-44 *",
+  )
+
+  expect read_game(text) fails Problem { reason: :syntax, line: 2, column: 11, .. }
+  expect read_game("[FEN \"W:WK5:B1\"]\n32. 5- 32… 1-6 *") fails Problem { line: 2, column: 5, .. }
+}
+
+test "a move may have a blank before its last square or a dot after it, but not both" {
+  expect read_game("1. 32-28. 19 - 23 2. 28x\n19 14x23 2 - 0.")
+    == read_game("1. 32-28 19-23 2. 28x19 14x23 2-0")
+  expect read_game("1. 32 - 28. 19-23 *") fails Problem { line: 1, column: 4, .. }
+}
+
 test "README.md's slips that still get through each give one game, with this result" {
   (text, outcome) = each(
     ("1. 32-28 \{good 2-0\n[A \"b\"] 1. 33-28 ;}\n0-2", Outcome.black_won),

@@ -111,6 +111,11 @@ test "a tag that isn't UTF-8 and a game that's cut off are both set aside" {
     == "the text may be cut off: this game needs its final result"
 }
 
+test "a game with half a move is set aside" {
+  bad = "[FEN \"W:W50:BK5\"]\n31. 50-44 5-\n32. 44-40 2-0\n\n"
+  expect_verdicts([bad, good], ["2:11 FEN=W:W50:BK5", "filed"])
+}
+
 test "a text with nothing to read has no entries" {
   expect sift(each("", "\n\n", " \t\r\u{a0}\u{202f}\u{feff}", ". …")).is_empty()
 }
