@@ -178,6 +178,45 @@ test "an illegal move in a collection is refused where it stands" (seed: u64) {
   }
 }
 
+const gaps: List<Text> = [" ", "\t ", "\n", "\r\n\r\n", "\u{a0}", "\u{202f}", "\u{feff}"]
+
+const dots: List<Text> = [".", "...", "…", " .", "\u{a0}…", "\n."]
+
+// Returns a move up to its last dash or cross, and the square after that.
+fn cut_last_square(move: Word) -> (Text, Int) {
+  squares = squares_in(move.text)
+  last = squares[squares.size - 1]
+  (move.text.trim_suffix("{last}").trim_end(), last)
+}
+
+test "a move that lacks its last square is refused, whatever move number follows" (seed: u64) {
+  typed = typed_collection(seed, 2)
+  var rng = random.new(seed)
+  for word in typed.words.filter(is_move) {
+    (before, after) = (typed.text[..word.start], typed.text[word.start + word.text.size..])
+    (half, missing) = cut_last_square(word)
+    for number in [missing, 1 + rng.below(70)] {
+      // That would be a draw.
+      if half is "1-" | "1 -" and number == 1 { continue }
+
+      (gap, dot) = (gaps[rng.below(gaps.size)], dots[rng.below(dots.size)])
+      found = refusal("{before}{half}{gap}{number}{dot}{after}") else panic("it was accepted")
+      expect found.reason == :syntax and (found.line, found.column) == place(typed.text, word.start)
+    }
+  }
+}
+
+test "a last square that has just blanks before it, or just a dot after it, is read" (seed: u64) {
+  typed = typed_collection(seed, 1)
+  whole = read_game(typed.text)
+  for index, word in typed.words.filter(is_move) {
+    (before, after) = (typed.text[..word.start], typed.text[word.start + word.text.size..])
+    (half, last) = cut_last_square(word)
+    expect read_game("{before}{half}{gaps[index % gaps.size]}{last}{after}") == whole
+    expect read_game("{before}{half}{last}{dots[index % dots.size]}{after}") == whole
+  }
+}
+
 fn is_comment(word: Word) -> Bool { word.text[0] is '{' | ';' }
 
 fn is_mark(word: Word) -> Bool { word.text[0] is '!' | '?' | '$' or word.text == "(!)" }
