@@ -26,6 +26,7 @@
 12. Sifting takes time in step with the text's size, however many games are refused.
 13. Setting a tag leaves every other tag as it was, and in the same order.
 14. A refusal to set a tag leaves the game just as it was.
+15. A move that lacks its last square is refused if a blank and the next move's number follow it.
 
 ## Other rules
 - The notation is PDN, with the squares numbered 1 to 50 and White moving first.
@@ -39,6 +40,8 @@
   earlier move was mistyped. `X`, `×`, `–`, `…`, no-break spaces and byte order marks are accepted.
 - A wrong move number is refused. A game begins at 1, unless it has a FEN tag, when its first move
   may have any number from 1 to 4,294,967,295. A number that no move follows is dropped.
+- A square that has a blank before it and a dot after it refuses its move even if a line break comes
+  before the dot, since a move's number may be typed that way too.
 - A variation needs a move of its own, and can't hold a result.
 - A mark has to follow a move, with only marks, comments and that move's variations between them.
   So `2. ??` is refused. A comment between a number and its move is written before the number.

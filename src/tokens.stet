@@ -307,13 +307,14 @@ fn Scanner.read_draw_in_halves(edit self, half: Str) -> Token {
 fn Scanner.read_plain_move_or_outcome(edit self, first: [u8]) -> Token {
   claim @goes_on_from(old self)
 
-  @skip_blanks()
+  is_after_blank = @eat_blanks()
   second = @eat_digits()
   if first is [a] and second is [b] and outcome_of("{Char(a)}-{Char(b)}") is some(outcome) {
     return :outcome(outcome)
   }
 
-  :move(Notation { from: @square(first), to: @square(second), is_capture: false })
+  (from, to) = (@square(first), @later_square(second, is_after_blank))
+  :move(Notation { from, to, is_capture: false })
 }
 
 fn Scanner.read_capture(edit self, first: [u8]) -> Notation {
@@ -323,9 +324,9 @@ fn Scanner.read_capture(edit self, first: [u8]) -> Notation {
   loop {
     decreases @left()
 
-    @skip_blanks()
+    is_after_blank = @eat_blanks()
     number = @eat_digits()
-    stop = @square(number)
+    stop = @later_square(number, is_after_blank)
     @skip_blanks()
     if not @eat_cross() {
       return Notation { from: @square(first), via, to: stop, is_capture: true }
@@ -342,6 +343,26 @@ fn Scanner.move_number(self, number: [u8]) -> Int {
 fn Scanner.square(self, number: [u8]) -> Square {
   if number.to_int() is some(n) and Square.of(n) is some(square) { return square }
   fail @problem(:syntax, "a move needs squares from 1 to 50")
+}
+
+// Judges the digits that were just read after a dash or a cross. In "5- 32. 44-40", the move was
+// left unfinished, and 32 is the next one's number.
+fn Scanner.later_square(self, number: [u8], is_after_blank: Bool) -> Square {
+  square = @square(number)
+  if is_after_blank and @is_before_dot() {
+    fail @problem(
+      :syntax,
+      "this move may lack its last square: {square} looks like a move's number",
+    )
+  }
+
+  square
+}
+
+fn Scanner.is_before_dot(self) -> Bool {
+  var ahead = self
+  ahead.skip_blanks()
+  ahead.eat_dots()
 }
 
 // Reads the rest of one of PDN's numbered annotations, such as $14.
@@ -428,6 +449,15 @@ fn Scanner.skip_blanks(edit self) {
     @at = @text.skip(@at, blanks)
     if not (@eat("\u{a0}") or @eat("\u{202f}") or @eat("\u{feff}")) { return }
   }
+}
+
+// Skips any blanks, and returns whether there were some.
+fn Scanner.eat_blanks(edit self) -> Bool {
+  claim @goes_on_from(old self)
+
+  from = @at
+  @skip_blanks()
+  @at > from
 }
 
 fn Scanner.eat_dots(edit self) -> Bool { @eat(".") or @eat("…") }
