@@ -313,6 +313,31 @@ test "a move may have a blank before its last square or a dot after it, but not 
   expect read_game("1. 32 - 28. 19-23 *") fails Problem { line: 1, column: 4, .. }
 }
 
+test "a ; between moves doesn't turn the rest of them into a comment" {
+  expect read_game("[Result \"2-0\"]\n1. 32-28 19-23; 2. 28x19 14x23\n2-0") fails Problem {
+    reason: :syntax,
+    line: 2,
+    column: 15,
+    message: "this ; may hide a move or a result: a comment can go in braces",
+  }
+
+  expect read_game("1. 32-28 ;½-½") fails Problem { line: 1, column: 10, .. }
+}
+
+test "every other ; begins a comment, and so does every %" {
+  replayed =
+    read_game("; 2026 final\n1. 32-28 ; not 33-29\n19-23 % 18-23 too\n\{a; 2} 2-0 ; 40 minutes")
+  expect replayed.all_items() == [
+    :comment(" 2026 final"),
+    :ply(0),
+    :comment(" not 33-29"),
+    :ply(1),
+    :comment(" 18-23 too"),
+    :comment("a; 2"),
+    :comment(" 40 minutes"),
+  ]
+}
+
 test "README.md's slips that still get through each give one game, with this result" {
   (text, outcome) = each(
     ("1. 32-28 \{good 2-0\n[A \"b\"] 1. 33-28 ;}\n0-2", Outcome.black_won),
