@@ -302,6 +302,46 @@ test "a blank line is refused just if it's between two tags of a game, at the se
   }
 }
 
+fn is_result(word: Word) -> Bool {
+  word.text is "*" | "1/2-1/2" | "½-½" or (squares_in(word.text).size > 1 and not is_move(word))
+}
+
+fn comment_count(text: [u8]) -> Int {
+  var offset: Size = 0, count = 0
+  while read_next_game(text, edit offset) is some(next) {
+    count += next.all_items().count(item => item is :comment(_))
+  }
+
+  count
+}
+
+test "a ; is refused just if it would hide a number, a move or a result among the moves" (
+  seed: u64,
+) {
+  typed = typed_collection(seed, 2)
+  var rng = random.new(seed)
+  for index, word in typed.words {
+    (before, after) = (typed.text[..word.start], typed.text[word.start..])
+    latest = typed.words[..index].last_where(it => is_tag(it) or is_move(it) or is_result(it))
+    is_among_moves = latest is some(earlier) and is_move(earlier)
+    is_numeric = word.text[0].is_digit() or word.text.starts_with("½")
+
+    // The word is typed twice, and the first is in a comment unless that's refused.
+    gap = ["", " ", "\t ", "\u{a0}", "\u{202f}\u{feff}"][rng.below(5)]
+    hidden = gap + word.text.replace("\r", "").replace("\n", "")
+    var harmless: List<Text> = ["%{hidden}", ";a{hidden}", ";{gap}"]
+    if is_among_moves and is_numeric {
+      expect refused_at("{before};{hidden}\n{after}") == place(typed.text, word.start)
+    } else {
+      harmless.push(";{hidden}")
+    }
+
+    for comment in harmless {
+      expect comment_count("{before}{comment}\n{after}") == typed.words.count(is_comment) + 1
+    }
+  }
+}
+
 test "a game isn't cut short at a move that's mistyped as a result" (seed: u64) {
   typed = typed_collection(seed, 3)
   for index, word in typed.words {
