@@ -46,6 +46,8 @@
 - A mark has to follow a move, with only marks, comments and that move's variations between them.
   So `2. ??` is refused. A comment between a number and its move is written before the number.
 - A game needs a tag or a move.
+- A game with no final result goes on up to the next tag, so a `;` before a digit is refused that far,
+  even if it was meant to introduce the next game.
 - Comments and tags have to be UTF-8. Convert an older file first.
 - A comment's text is kept exactly. It's written in braces, unless it holds a brace, when it
   gets a `%` line. Comments among the tags or after the result are written just inside the moves.

@@ -169,6 +169,7 @@ fn Replay.read_moves(edit self, edit scanner: Scanner) {
   while scanner.peek_byte() != '[' {
     decreases scanner.left()
 
+    @check_semicolon(scanner)
     match scanner.next_token() {
       :number(number) | :reply_number(number) => @check_number(number, scanner)
       :move(written) => @play(written, scanner)
@@ -180,6 +181,13 @@ fn Replay.read_moves(edit self, edit scanner: Scanner) {
       :tag(_) => panic("the loop stops before a tag")
       :end => return @check_no_result_is_due()
     }
+  }
+}
+
+// A ; that's only meant to part two moves would turn the rest of its line into a comment.
+fn Replay.check_semicolon(self, scanner: Scanner) {
+  if scanner.is_at_semicolon_before_numeral() and not @game.all_plies().is_empty() {
+    fail scanner.problem(:syntax, "this ; may hide a move or a result: a comment can go in braces")
   }
 }
 

@@ -191,6 +191,14 @@ pub fn Scanner.is_at_runaway_comment(self) -> Bool {
   rest.find_in(braces) is some(size) and rest.get(size) == '{'
 }
 
+// Returns whether a ; is here, and what comes next on its line begins as a move or a result does.
+pub fn Scanner.is_at_semicolon_before_numeral(self) -> Bool {
+  var ahead = self
+  if not ahead.eat(";") { return false }
+  ahead.skip_blanks()
+  not has_line_end(@text[@at..ahead.at]) and (ahead.run_size(digits) > 0 or ahead.eat("½"))
+}
+
 // Moves from a token to the first likely game that's below a line, or else to the end.
 pub fn Scanner.skip_to_game_below(edit self, line: Int) {
   claim @goes_on_from(old self) and (@at > old @at or @left() == 0)
