@@ -338,6 +338,18 @@ test "every other ; begins a comment, and so does every %" {
   ]
 }
 
+test "a comment below a result stays with its game if a blank line parts it from the next" {
+  text =
+    "[White \"A\"]\n1. 32-28 2-0\n\{Black lost on time}\n\n\{Round 2}\n[White \"B\"]\n1. 33-28 0-2"
+  (lost, round) = (game.Item.comment("Black lost on time"), game.Item.comment("Round 2"))
+  line_end = each("\n", "\r\n")
+  parted = read_all(text.replace("\n", line_end))
+  expect parted.map(one => copy one.all_items()) == [[:ply(0), lost], [round, :ply(0)]]
+
+  joined = read_all(text.replace("\n\n", "\n").replace("\n", line_end))
+  expect joined.map(one => copy one.all_items()) == [[:ply(0)], [lost, round, :ply(0)]]
+}
+
 test "README.md's slips that still get through each give one game, with this result" {
   (text, outcome) = each(
     ("1. 32-28 \{good 2-0\n[A \"b\"] 1. 33-28 ;}\n0-2", Outcome.black_won),

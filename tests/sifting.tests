@@ -130,6 +130,15 @@ test "a comment between games is in the entry of its own game" {
   expect_verdicts(parts, ["filed", "4:9 A=b", "filed"])
 }
 
+test "a comment below a good game's result isn't set aside with the bad game after it" {
+  parts = [
+    "[White \"A\"]\n1. 32-28 2-0\n\{Black lost on time}\n\n",
+    "\{Round 2}\n[White \"B\"]\n1. 33-27 0-2",
+  ]
+
+  expect_verdicts(parts, ["filed", "7:4 White=B"])
+}
+
 test "a refusal's column counts the entries before it on its line" {
   expect_verdicts(["32-28 * \{é} ", "1. 31-27 * ", "1. 32-29"], ["filed", "filed", "1:27"])
 }
