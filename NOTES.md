@@ -12,7 +12,7 @@
 3. Two captures with the same endpoints that remove different pieces are never written alike. Every
    other capture is written with just its endpoints.
 4. Reading a written score gives back every position, including those in variations.
-5. No comment, variation, tag or result is lost between reading and writing.
+5. No comment, variation, tag or result is lost or doubled between reading and writing.
 6. No text, however damaged, crashes the archive program. It's refused with a line and a column.
 7. If a clean score with a finished result in its Result tag is cut off anywhere between that tag and
    its final result, it's refused.
@@ -70,11 +70,12 @@
   tag or `1.`, and not `1...`. Anything else after a result, apart from comments, refuses the game
   before it, since that result may be a mistyped move. Reading stops at the first refusal, and
   sifting goes on.
-- A comment on the result's line stays with its game, and one on a later line goes with the next
-  game, if there is one. A game with no result takes every comment up to the next tag. A comment
-  that's refused for a `{` may have swallowed the start of a game, so on a later line than the
-  result it always counts as the next game's. One that meets no brace at all refuses the game
-  before it.
+- Between a result and the next game, comments are parted at the first blank line outside them, or
+  else at the first line end outside them. The last game takes them all, and a game with no result
+  takes every comment up to the next tag. One that isn't in UTF-8 refuses the game that it goes with.
+- A comment that's refused for a `{` may have swallowed the start of a game, so on a later line than
+  the result it always counts as the next game's start, and no blank line after its `{` counts. One
+  that meets no brace at all refuses the game before it.
 - A refusal points to the start of the token at fault, or to the bracket of a variation that isn't
   closed. A line ends at LF, CR LF or CR. A column counts characters, even a byte order mark.
 - Lines are filled to 80 bytes, but a comment or a move with its brackets is never split. A comment of

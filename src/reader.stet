@@ -104,36 +104,42 @@ fn Preamble.read(edit self, edit scanner: Scanner) {
 
 const parted_tags = "a blank line parts this tag from the one before, which may be another game's"
 
-// Reads the comments after the result, such as how the game was lost. Those that begin on a later
-// line introduce the next game, if there is one.
+// Reads the comments after the result, such as how the game was lost, up to those that introduce
+// the next game.
 fn read_afterword(edit scanner: Scanner, edit replayed: Game) {
   claim replayed.nesting() == (old replayed).nesting()
   claim scanner.goes_on_from(old scanner)
 
-  has_next_game = is_before_game(scanner)
+  parting = find_parting(scanner)
   loop {
     decreases scanner.left()
 
-    if has_next_game and scanner.is_at_line_end() { return }
+    if parting == :blank_line and scanner.is_before_blank_line() { return }
+    if parting == :line_end and scanner.is_at_line_end() { return }
     replayed.add_comment(scanner.next_comment() else break)
   }
 
   // A move that was mistyped as a result mustn't cut its game short.
-  if not has_next_game and scanner.next_token() is not :end {
+  if parting is none and scanner.next_token() is not :end {
     fail scanner.problem(:syntax, "the game has already ended")
   }
 }
 
-// Returns whether a game begins after any comments. What they hold may be that game's fault, so it
-// isn't judged here. A runaway comment may have swallowed the start of a game, so it counts as one.
-fn is_before_game(scanner: Scanner) -> Bool {
+// What parts a game's comments from the next game's: the first blank line between the two games, or
+// else the first line end.
+type Parting = blank_line | line_end
+
+// Returns none unless a game begins after any comments. What they hold may be that game's fault,
+// so it isn't judged here. A runaway comment may have swallowed a game's start, and counts as one.
+fn find_parting(scanner: Scanner) -> Parting? {
   var ahead = scanner
-  {
-    ahead.skip_comments()
-    ahead.peek_byte() == '[' or ahead.is_at_runaway_comment() or ahead.next_token() is :number(1)
-  } catch _ {
-    false
-  }
+  has_blank_line = ahead.skip_comments() catch _ { return none }
+  has_next_game = ahead.peek_byte() == '['
+    or ahead.is_at_runaway_comment()
+    or (ahead.next_token() catch _ { return none }) is :number(1)
+
+  if not has_next_game { return none }
+  if has_blank_line { :blank_line } else { :line_end }
 }
 
 // A game that's being read. Its methods take the scanner to say where a problem is.

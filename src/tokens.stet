@@ -177,10 +177,17 @@ pub fn Scanner.next_comment(edit self) -> Text? {
   @decode(comment)
 }
 
-// Moves past any comments, whatever their encoding, but stops at a runaway one.
-pub fn Scanner.skip_comments(edit self) {
-  while @peek_byte() is not none and not @is_at_runaway_comment() and @eat_comment() is not none {
+// Moves past any comments, whatever their encoding, but stops at a runaway one. Returns whether it
+// passed a blank line that's outside them.
+pub fn Scanner.skip_comments(edit self) -> Bool {
+  var has_blank_line = false
+  loop {
     decreases @left()
+
+    if @is_before_blank_line() { has_blank_line = true }
+    if @peek_byte() is none or @is_at_runaway_comment() or @eat_comment() is none {
+      return has_blank_line
+    }
   }
 }
 

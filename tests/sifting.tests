@@ -126,8 +126,9 @@ test "blanks and stray dots go with the earlier entry, or with the first" {
 }
 
 test "a comment between games is in the entry of its own game" {
-  parts = ["32-28 * \{a}\n", "\{b}\n\n[A \"b\"] 32-29 * \{c}\n\n", "{good}\n\{d}"]
-  expect_verdicts(parts, ["filed", "4:9 A=b", "filed"])
+  (bad, last) = ("[A \"b\"] 32-29 * \{c}\n\n", "{good}\n\{d}")
+  expect_verdicts(["32-28 * \{a}\n", "\{b}\n{bad}", last], ["filed", "3:9 A=b", "filed"])
+  expect_verdicts(["32-28 * \{a}\n\{b}\n\n", bad, last], ["filed", "4:9 A=b", "filed"])
 }
 
 test "a comment below a good game's result isn't set aside with the bad game after it" {
