@@ -350,6 +350,20 @@ test "a comment below a result stays with its game if a blank line parts it from
   expect joined.map(one => copy one.all_items()) == [[:ply(0)], [lost, round, :ply(0)]]
 }
 
+test "a result above the moves doesn't split a game in two" {
+  text = "[White \"A\"]\n[Black \"B\"]\n2-0\n\n1. 32-28 19-23 2-0"
+  var offset: Size = 0
+  expect read_next_game(text, edit offset) fails Problem {
+    reason: :syntax,
+    line: 5,
+    column: 1,
+    message: "the result above may be misplaced: a game with no moves needs a tag after it",
+  }
+
+  games = read_all(text.replace("\n\n", "\n[White \"C\"]\n"))
+  expect games.map(one => one.all_plies().size) == [0, 2]
+}
+
 test "README.md's slips that still get through each give one game, with this result" {
   (text, outcome) = each(
     ("1. 32-28 \{good 2-0\n[A \"b\"] 1. 33-28 ;}\n0-2", Outcome.black_won),

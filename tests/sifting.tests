@@ -116,6 +116,11 @@ test "a game with half a move is set aside" {
   expect_verdicts([bad, good], ["2:11 FEN=W:W50:BK5", "filed"])
 }
 
+test "a game with a result above its moves is set aside whole" {
+  bad = "[White \"A\"]\n[Black \"B\"]\n2-0\n\n1. 32-28 19-23 2-0\n\n"
+  expect_verdicts([bad, good], ["5:1 White=A Black=B", "filed"])
+}
+
 test "a text with nothing to read has no entries" {
   expect sift(each("", "\n\n", " \t\r\u{a0}\u{202f}\u{feff}", ". …")).is_empty()
 }
