@@ -353,6 +353,21 @@ test "a game isn't cut short at a move that's mistyped as a result" (seed: u64) 
   }
 }
 
+test "a result between a game's tags and its moves refuses that game, and no other" (seed: u64) {
+  typed = typed_collection(seed, 3)
+  for index, word in typed.words {
+    tag = typed.words[..index].last_where(it => not is_comment(it)) else continue
+    next = typed.words[index..].first_where(it => not is_comment(it)) else continue
+    if not is_tag(tag) or is_tag(next) or is_result(next) { continue }
+
+    for result in [" 2-0 ", " *\n", "\n½-½\n\n", " 0-0 \{a}\n;b\n\n\{c}\n"] {
+      text = typed.text[..word.start] + result + typed.text[word.start..]
+      expect refused_at(text) == place(text, next.start + result.size)
+      expect games_before_refusal(text) == word.games_before
+    }
+  }
+}
+
 fn expect_read_or_refused(text: [u8]) {
   _ = read_game(text) catch problem { expect problem.line >= 1 and problem.column >= 1 }
   found = refusal(text) else return
