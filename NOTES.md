@@ -67,9 +67,9 @@
   Result tag gives a draw and `1-12` is legal, it's refused as cut off, unless it's White's turn and
   no move number comes before it. A line break after the result is enough to have it accepted.
 - In a collection, a game ends at its result or at the tag after its moves. The next begins with a
-  tag or `1.`, and not `1...`. Anything else after a result, apart from comments, refuses the game
-  before it, since that result may be a mistyped move. Reading stops at the first refusal, and
-  sifting goes on.
+  tag, or with `1.` if the game before it has a move, but not with `1...`. Anything else after a
+  result, apart from comments, refuses the game before it, since that result may be a mistyped move.
+  Reading stops at the first refusal, and sifting goes on.
 - Between a result and the next game, comments are parted at the first blank line outside them, or
   else at the first line end outside them. The last game takes them all, and a game with no result
   takes every comment up to the next tag. One that isn't in UTF-8 refuses the game that it goes with.

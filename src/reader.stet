@@ -45,6 +45,7 @@ pub fn read_one(edit scanner: Scanner) -> Game {
   replay.read_moves(edit scanner)
   var replayed = replay.finish(scanner)
   read_afterword(edit scanner, edit replayed)
+  if replayed.all_plies().is_empty() { check_no_moves_follow(scanner) }
   replayed
 }
 
@@ -141,6 +142,19 @@ fn find_parting(scanner: Scanner) -> Parting? {
   if not has_next_game { return none }
   if has_blank_line { :blank_line } else { :line_end }
 }
+
+// Moves that have no tags, below a game that has no moves, are probably that game's own.
+fn check_no_moves_follow(scanner: Scanner) {
+  var ahead = scanner
+  _ = ahead.skip_comments() catch _ { return }
+
+  // Any fault here is the next game's.
+  token = ahead.next_token() catch _ { return }
+  if token is :number(1) { fail ahead.problem(:syntax, misplaced_result) }
+}
+
+const misplaced_result =
+  "the result above may be misplaced: a game with no moves needs a tag after it"
 
 // A game that's being read. Its methods take the scanner to say where a problem is.
 type Replay {

@@ -61,12 +61,13 @@ fn Typist.type_at_once(edit self, token: Str) {
 pub fn Typist.type_collection(edit self, count: Int) -> List<Contents> {
   var games = List<Contents>(), is_closed = true
   for index in 0..count {
+    is_after_forfeit = index > 0 and @game.steps.is_empty()
     @game = Contents {}
     @games_before = index
 
     // A game that has no result goes on up to the next tag, and takes any comment before it.
     if is_closed { @type_comments(0.3) }
-    @type_game(needs_tag: not is_closed)
+    @type_game(needs_tag: not is_closed or is_after_forfeit)
     is_closed = @game.steps.is_empty() or @rng.chance(0.7)
     if is_closed { @type_result() }
     if index == count - 1 { @type_comments(0.3) }
