@@ -364,6 +364,15 @@ test "a result above the moves doesn't split a game in two" {
   expect games.map(one => one.all_plies().size) == [0, 2]
 }
 
+test "a Result tag counts even if more text follows its result" {
+  forfeit = "[Result \"0-2 forfait\"]\n1. 32-28"
+  expect read_game(forfeit + " 2-0") fails Problem { reason: :bad_tag, line: 2, column: 10, .. }
+  expect read_game(forfeit) fails Problem { reason: :bad_tag, line: 1, column: 1, .. }
+
+  replayed = read_game(forfeit + " *")
+  expect replayed.tag("Result") == "0-2 forfait" and replayed.outcome() == :black_won
+}
+
 test "README.md's slips that still get through each give one game, with this result" {
   (text, outcome) = each(
     ("1. 32-28 \{good 2-0\n[A \"b\"] 1. 33-28 ;}\n0-2", Outcome.black_won),

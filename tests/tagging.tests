@@ -122,6 +122,14 @@ test "a finished game keeps its result, whatever Result it's given" {
   }
 }
 
+test "a Result with more text counts as the result that it begins with, and is kept as typed" {
+  won = "[Result \"2-0\"]\n1. 32-28 2-0"
+  expect refusal(won, "Result", "0-2 forfait") == "this game's result is 2-0"
+  expect tagged(won, "Result", "1-0 au temps") == "[Result \"1-0 au temps\"]\n\n1. 32-28 2-0\n"
+  expect tagged("1. 32-28 *", "Result", "0-2 forfait")
+    == "[Result \"0-2 forfait\"]\n\n1. 32-28 0-2\n"
+}
+
 const names: List<Text> = ["White", "white", "Round", "Result", "FEN", "GameType", "A b", ""]
 
 const values: List<Text> = [
