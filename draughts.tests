@@ -136,6 +136,37 @@ test "a result means the same in the tag and after the moves, however it's typed
   }
 }
 
+// Returns the game with its Result set, or none if that's refused.
+fn with_result(typed: Str, value: Str) -> Game? {
+  var changed = read_game(typed)
+  changed.set_tag("Result", value) catch _ { return none }
+  changed
+}
+
+test "a Result with a blank and any more text means what it does alone, and is kept as typed" (
+  in_tag: TypedResult,
+  at_end: TypedResult,
+  more: Text,
+) {
+  remark = more.replace("\n", "").replace("\r", "") + each("forfait", "2-0", "\{", "*")
+  value = spell(in_tag) + each(" ", "\t", "\u{a0}", "\u{202f}") + remark
+  escaped = value.replace(`\`, `\\`).replace(`"`, `\"`)
+  (tag, outcome) = ("[Result \"{escaped}\"]", in_tag.points.outcome)
+
+  finished = read_game("{tag} 32-28 *")
+  expect write_game(finished, :when_needed) == "{tag}\n\n1. 32-28 {outcome.points}\n"
+  expect with_result("32-28 *", value) == finished
+  expect read_game("{tag} 32-28") fails Problem { reason: :bad_tag, column: 1, .. }
+
+  moves = "32-28 {spell(at_end)}"
+  if at_end.points.outcome == outcome {
+    expect read_game(tag + moves) == finished and with_result(moves, value) == finished
+  } else {
+    expect read_game(tag + moves) fails Problem { reason: :bad_tag, .. }
+    expect with_result(moves, value) is none
+  }
+}
+
 // A line between two games. It may run on inside a comment in braces.
 type Line = blank(Gap) | filled(Filling)
 

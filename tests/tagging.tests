@@ -140,6 +140,10 @@ const values: List<Text> = [
   "0-1",
   "½-½",
   "4-6",
+  "0-2 forfait",
+  "1-0 au temps",
+  "0-20 points",
+  "* en cours",
   "W:W31-50:B1-20",
   "B:W32:B19",
   `"Le Lion" \`,
@@ -148,11 +152,13 @@ const values: List<Text> = [
 ]
 
 table outcome_meant(value: Str) -> Outcome? {
-  "*"   => :unknown
-  "2-0" => :white_won
-  "0-1" => :black_won
-  "½-½" => :drawn
-  else  => none
+  "*"            => :unknown
+  "2-0"          => :white_won
+  "0-1"          => :black_won
+  "½-½"          => :drawn
+  "0-2 forfait"  => :black_won
+  "1-0 au temps" => :white_won
+  else           => none
 }
 
 // A plain model of setting a tag, which returns none for a refusal.
@@ -168,7 +174,7 @@ fn with_tag(before: Contents, name: Str, value: Str) -> Contents? {
   if name == "Result" and outcome_meant(value) is some(outcome) {
     if not [:unknown, outcome].has(before.outcome) { return none }
     after.outcome = outcome
-    tag.value = outcome.points
+    if not value.has(' ') { tag.value = outcome.points }
   }
 
   if after.tags.find_where(other => other.name == name) is some(at) {
