@@ -60,7 +60,9 @@
   any number of pieces.
 - Results are written in draughts points, in the Result tag too, which may be typed in any form that
   can end a game. A tag that contradicts the final result is refused, but `*` contradicts nothing.
-  Any other tag, such as "4-6", is kept, and not compared.
+  A finished result with a blank and more text after it counts as that result, but is kept as typed.
+  Dots alone aren't more text. Any other tag, such as "4-6", "0-2. Forfait" or "* en cours", is kept,
+  and not compared.
 - A game that's refused as cut off is refused at its Result tag, even if a variation is still open.
   But a fault that's met before the end, such as half a move or half a comment, is refused first.
 - A king's `1-12` or `1-18` that's cut off reads `1-1`. So if a text's very last bytes are `1-1`, the
@@ -86,15 +88,15 @@
 - In that search, a tag's value is what stands in quotes, on one line, after a `[` and a name, even
   if no `]` follows. A quote that isn't closed makes no value, so a `{` after it can open a comment.
   A line that ends with `]` counts even if that's the end of a `%` or `;` comment.
-- An entry that's set aside doesn't have the tag that was refused. Its Result tag is in draughts
-  points, and isn't changed by a result after the moves.
+- An entry that's set aside doesn't have the tag that was refused. A Result tag that holds just a
+  result is in draughts points, and none is changed by a result after the moves.
 - If a write fails, even to a closed pipe or to standard error, `sift` stops and gives no counts. It
   leaves ASIDE, which may be incomplete.
 - A tag is only set if the written score would give it back. So its value has to be UTF-8 with no LF
   or CR, and a FEN or a GameType has to be one that can be read.
 - Once a game has a move, a FEN that's set has to give the position that it starts from, however it's
   spelled. A game with no moves takes any FEN, and then starts from that position.
-- A Result that's set is written in draughts points, and gives an unfinished game its final result. A
-  finished game refuses another result, and `*` too, even if its result came only from its tag. Any
-  other value, such as "4-6" or an empty one, is kept, and leaves the final result alone.
+- A Result that's set is judged and written as one that's read, and gives an unfinished game its final
+  result. A finished game refuses another result, and `*` too, even if its result came only from its
+  tag. Any other value, such as "4-6" or an empty one, is kept, and leaves the final result alone.
 - `tag` judges its name and value for each game, so a file with no games never refuses them.

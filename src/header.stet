@@ -50,7 +50,7 @@ pub fn Header.add(edit self, take tag: Tag) fails BadTag {
 // Replaces the value of the tag that has this name, or else adds the tag after the last.
 pub fn Header.set(edit self, take tag: Tag) fails BadTag {
   // Even * is refused for a finished game, since reading would put the result back in its place.
-  stated = if tag.name == "Result" { tokens.parse_outcome(tag.value) } else { none }
+  stated = if tag.name == "Result" { tokens.stated_outcome(tag.value) } else { none }
   if stated is some(outcome) and @outcome != :unknown and @outcome != outcome {
     fail BadTag { message: "this game's result is {@outcome.points}" }
   }
@@ -80,6 +80,8 @@ pub fn Header.settle(edit self, outcome: Outcome) fails BadTag {
   }
 
   @outcome = outcome
+
+  // A value that says more than its result stays as it was typed.
   if edit @values.get("Result") is some(value) and tokens.parse_outcome(value) is not none {
     value = outcome.points
   }

@@ -115,7 +115,7 @@ test "the result comes from the tag or from the end of the moves" {
 }
 
 test "a Result tag that holds anything else is kept, and not compared" {
-  value = each("4-6", "", "?", "10-0", "1/2", "2-0 (forfait)", "2-0 \{forfait}", "2-0 0-2")
+  value = each("4-6", "", "?", "10-0", "1/2", "0:2", "0-20 points", "2-0, forfait", "* en cours")
   replayed = read_game("[Result \"{value}\"] 32-28 1-1")
   expect replayed.tag("Result") == value and replayed.outcome() == :drawn
 }
@@ -371,6 +371,9 @@ test "a Result tag counts even if more text follows its result" {
 
   replayed = read_game(forfeit + " *")
   expect replayed.tag("Result") == "0-2 forfait" and replayed.outcome() == :black_won
+
+  value = each("2-0 (forfait)", "2-0 \{forfait}", "2-0 0-2")
+  expect read_game("[Result \"{value}\"] 32-28 1-1") fails Problem { reason: :bad_tag, .. }
 }
 
 test "README.md's slips that still get through each give one game, with this result" {

@@ -33,6 +33,15 @@ pub fn parse_outcome(text: Str) -> Outcome? {
   if token is :outcome(outcome) and scanner.peek_byte() is none { outcome } else { none }
 }
 
+// Reads a Result tag's value. A finished result may have a blank and more text after it, as in
+// "0-2 forfait".
+pub fn stated_outcome(value: Str) -> Outcome? {
+  var scanner = Scanner.new(value, 0)
+  token = scanner.next_token() catch _ { return none }
+  if token is :outcome(outcome) and outcome != :unknown and scanner.eat_blanks() { return outcome }
+  parse_outcome(value)
+}
+
 pub type Token =
   | tag(Tag)
   | number(Int)
