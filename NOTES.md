@@ -27,6 +27,8 @@
 13. Setting a tag leaves every other tag as it was, and in the same order.
 14. A refusal to set a tag leaves the game just as it was.
 15. A move that lacks its last square is refused if a blank and the next move's number follow it.
+16. Whatever `clean`, `sift` or `tag` prints reads back as the same games, with the same positions,
+    comments, tags and results.
 
 ## Other rules
 - The notation is PDN, with the squares numbered 1 to 50 and White moving first.

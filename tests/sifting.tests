@@ -6,7 +6,7 @@ import /src/game { Game }
 import /src/problem { Problem }
 import /src/sifter { Bookmark, Entry }
 import /src/tokens { Scanner }
-import /src/typist { Typist }
+import /src/typist { Typist, contents }
 import /src/writer { Routes }
 import ./sifting_model { Part }
 
@@ -218,6 +218,52 @@ test "a collection with more and more damage is sifted as the model says" (seed:
 
     text = concat([text[..at], patch, text[at + rng.below(2)..]])
   }
+}
+
+// Whole lines, many of which make one of README.md's slips or come close.
+const typed_lines: List<Text> = [
+  "",
+  "",
+  `[White "A"]`,
+  `[White "A"] 0-2`,
+  `[Result "0-2 forfait"]`,
+  `[FEN "W:WK1:B16"]`,
+  "1. 32-28",
+  "1. 32-28 0-2",
+  "1. 32 - 28 *",
+  "1. 1-",
+  "19-23;",
+  "0-2",
+  "*",
+  "\{a}",
+  "\{b\n\nc}",
+  "\{d",
+  "; 2 }",
+  "% \{",
+]
+
+fn expect_reads_back(games: [Game]) {
+  printed = games.map(one => write_game(one, :when_needed) + "\n").join("")
+  expect sift(printed).map(entry => filed(entry).map(contents))
+    == games.map(one => some(contents(one)))
+}
+
+test "the games that are filed read back when they're printed together, tagged or not" {
+  var rng = random.new(6), several = 0
+  for _ in 0..30_000 {
+    lines = List.filled_by(rng.below(14), _ => typed_lines[rng.below(typed_lines.size)])
+    var games = expect_model_agrees(lines.join("\n")).filter_map(filed)
+    expect_reads_back(games)
+    if games.size > 1 { several += 1 }
+
+    for edit one in games {
+      one.set_tag("Result", "0-1 au temps") catch _ {}
+    }
+
+    expect_reads_back(games)
+  }
+
+  expect several > 2000
 }
 
 // Comments that look as if they began a game, or another comment.
