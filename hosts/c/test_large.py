@@ -17,6 +17,9 @@ CASES = [
     ("many games", '[Round "1"] 1. 32-28 19-23 2. 28x19 14x23 1-1\n' * 10_000, 40_000),
     ("many tags", "".join(f'[Tag{n} "x"]\n' for n in range(100_000)) + "32-28", 1),
     ("many comments", "32-28 2-0" + " {é}" * 100_000 + "\n{é}" * 100_000, 1),
+    ("a late blank line", "32-28 2-0" + "\n{é}" * 100_000 + '\n\n[B "x"] 32-28', 2),
+    ("many comments below a forfeit", '[A "x"] 2-0' + "\n\n{é}" * 100_000 + '[B "x"] 32-28', 1),
+    ("many semicolons", "32-28" + ";  \n" * 100_000 + "19 -" + " " * 1_000_000 + "23", 2),
     ("a long comment", "32-28 {" + "é" * 5_000_000 + "}", 1),
     ("many comments among tags", '[A "x"]' + "\n;{" * 100_000 + '\n[B "x"] 32-28', 1),
     ("many blank lines", '[A "x"]' + "\n." * 1_000_000 + "\n" * 1_000_000 + "32-28", 1),

@@ -45,6 +45,25 @@ def test_good_and_bad_games():
     assert ASIDE.read_bytes() == B + E
 
 
+def test_slips_are_set_aside():
+    half_move = b'[FEN "W:W50:BK5"]\n31. 50-44 5-\n32. 44-40 2-0\n\n'
+    split = b'[White "A"]\n[Black "B"]\n2-0\n\n1. 32-28 19-23 2-0'
+    for text, report in [
+        (half_move, b"t:2:11: game 1 (? - ?): this move may lack its last square: 32 looks like"),
+        (split, b"t:5:1: game 1 (A - B): the result above may be misplaced"),
+    ]:
+        code, games, errors = sift(text)
+        assert (code, games) == (1, b"") and errors.startswith(report)
+        assert errors.endswith(b"\n0 filed, 1 set aside\n") and ASIDE.read_bytes() == text
+
+
+def test_a_comment_is_filed_with_its_game():
+    bad = b'{Round 2}\n[White "B"]\n1. 33-27 0-2'
+    code, games, _ = sift(b'[White "A"]\n1. 32-28 2-0\n{Black lost on time}\n\n' + bad)
+    assert (code, games) == (1, b'[White "A"]\n\n1. 32-28 {Black lost on time} 2-0\n\n')
+    assert ASIDE.read_bytes() == bad
+
+
 def test_nothing_to_set_aside():
     text = b'[White "A"]\n1. 32-28 *\n[White "B"]\n1. 33-28 *\n\n1. 31-27 *'
     assert sift(text) == (0, clean(text), b"3 filed, 0 set aside\n")

@@ -23,6 +23,9 @@ CASES = [
     ("runaway comments", [], (TAG + "1. 32-28 {good\n\n") * N, N, "299999:10"),
     ("a } at the very end", [], (TAG + "1. 32-29 {good\n\n") * N + "{}", N, "299999:4"),
     ("junk after results", [], (TAG + "1. 32-28 * junk\n\n") * N, N, "299999:12"),
+    ("half moves", [], (TAG + "1. 32- 28.\n\n") * N, N, "299999:4"),
+    ("semicolons", [], (TAG + "1. 32-28; 19-23\n\n") * N, N, "299999:9"),
+    ("results above moves", [], (TAG + "2-0 1. 32-28\n\n") * N, N, "299999:5"),
     ("open variations", [], (TAG + "1. 32-28 (31-27\n\n") * N, N, "299999:10"),
     ("open quotes", [], '[White "Baba Sy, Dakar\n\n' * N, N, "199999:1"),
     ("parted tags", [], (TAG + "\n") * N, 1, "3:1"),
