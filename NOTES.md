@@ -1,10 +1,8 @@
 # Notes
 
 ## Open questions
-- Should setting Result be able to correct a game's finished result? For now that's refused, since
-  the result that was read would be lost (rule 5).
-- Should setting FEN replay a game's moves from another position, if they're legal there too? For now
-  that's refused, since the score would no longer give the positions that were read (rule 4).
+- Should `32 - 28` be refused when the dot after it is on a later line? The owner's rule says "even
+  past blanks". For now it is, since a move's number may be typed that way too (rule 15).
 
 ## Rules that always hold
 1. A move is accepted only if it's legal in the position reached, in a variation too.
@@ -29,6 +27,8 @@
 15. A move that lacks its last square is refused if a blank and the next move's number follow it.
 16. Whatever `clean`, `sift` or `tag` prints reads back as the same games, with the same positions,
     comments, tags and results.
+17. Setting Result never changes a finished result.
+18. Setting FEN never moves a game's moves to another position.
 
 ## Other rules
 - The notation is PDN, with the squares numbered 1 to 50 and White moving first.
@@ -42,8 +42,6 @@
   earlier move was mistyped. `X`, `×`, `–`, `…`, no-break spaces and byte order marks are accepted.
 - A wrong move number is refused. A game begins at 1, unless it has a FEN tag, when its first move
   may have any number from 1 to 4,294,967,295. A number that no move follows is dropped.
-- A square that has a blank before it and a dot after it refuses its move even if a line break comes
-  before the dot, since a move's number may be typed that way too.
 - A variation needs a move of its own, and can't hold a result.
 - A mark has to follow a move, with only marks, comments and that move's variations between them.
   So `2. ??` is refused. A comment between a number and its move is written before the number.
@@ -62,9 +60,8 @@
   any number of pieces.
 - Results are written in draughts points, in the Result tag too, which may be typed in any form that
   can end a game. A tag that contradicts the final result is refused, but `*` contradicts nothing.
-  A finished result with a blank and more text after it counts as that result, but is kept as typed.
-  Dots alone aren't more text. Any other tag, such as "4-6", "0-2. Forfait" or "* en cours", is kept,
-  and not compared.
+  One with more text, such as "0-2 forfait", is kept as typed, but dots alone aren't more text. The
+  blank has to come straight after the result, so "0-2. Forfait" is kept, and not compared.
 - A game that's refused as cut off is refused at its Result tag, even if a variation is still open.
   But a fault that's met before the end, such as half a move or half a comment, is refused first.
 - A king's `1-12` or `1-18` that's cut off reads `1-1`. So if a text's very last bytes are `1-1`, the
@@ -74,9 +71,9 @@
   tag, or with `1.` if the game before it has a move, but not with `1...`. Anything else after a
   result, apart from comments, refuses the game before it, since that result may be a mistyped move.
   Reading stops at the first refusal, and sifting goes on.
-- Between a result and the next game, comments are parted at the first blank line outside them, or
-  else at the first line end outside them. The last game takes them all, and a game with no result
-  takes every comment up to the next tag. One that isn't in UTF-8 refuses the game that it goes with.
+- The last game takes every comment after its result, and a game with no result takes every comment
+  up to the next tag. A result's line goes on past a line break that's inside a comment. A comment
+  that isn't in UTF-8 refuses the game that it goes with.
 - A comment that's refused for a `{` may have swallowed the start of a game, so on a later line than
   the result it always counts as the next game's start, and no blank line after its `{` counts. One
   that meets no brace at all refuses the game before it.

@@ -67,7 +67,7 @@ as square 51, aborts the process. So does running out of memory, unless the call
 | Moves | `32-28` `01-07` `32 - 28` |
 | Captures, with any of their stops in order | `47x36` `47x24x36` `47x38x24x13x36` |
 | Marks | `!` `?!` `(!)` `(?!)` `$14` |
-| Comments | `{like this}`, with no `{` inside, or from `%` or `;` to the end of the line |
+| Comments | `{like this}`, with no `{` inside, or from `%` or [most `;`](#slips-that-are-caught) to the end of the line |
 | Variations, in place of the move before | `1. 32-28 (1. 33-29 19-23) 1... 18-23` |
 | Results | `2-0` `1-1` `0-2` `0-0` `*`, or as in chess `1-0` `1/2-1/2` `½-½` `0-1` |
 
@@ -75,8 +75,45 @@ A final result is optional, with one exception. If the text ends in a game whose
 of those results, other than `*`, that game needs its final result or `*`, since the text may be cut
 off. [NOTES.md](NOTES.md) has the finer rules.
 
+## Slips that are caught
+Each of these five rules has a limit, past which the slip is still read with no warning. Blanks
+include no-break spaces.
+
+**A move with no last square.** A move is refused, at its start, if one of its later squares has a
+blank or a line break before it, and a dot or `…` after it, even past blanks or line breaks. So
+`5- 32. 44-40` isn't read as `5-32`. That refuses `32 - 28.` too, but not a result such as `2 - 0.`
+- *Limit:* it needs both the blank and the dot. `5-32. 44-40` is read as `5-32`, and `17x 28x19` as
+  one capture, if they're legal. `1- 1...` is read as a draw if no move follows.
+
+**A `;` between moves.** Between a game's first move and its end, a `;` that would begin a comment is
+refused if the next character on its line, apart from blanks, is a digit or `½`. Put such a comment in
+braces. Every other `;`, and every `%`, begins a comment.
+- *Limit:* moves still become a comment after a `%`, after a `;` that comes before the first move, or
+  if something else comes first, as in `; {good} 2. 28x19` or `; ... 19-23`.
+
+**A comment below a result.** If a blank line stands between a game's final result or `*` and the next
+game, the comments above the first such line stay with the earlier game, and those below it go with
+the next. A blank line inside a comment doesn't count. With no blank line, only the comments on the
+result's line stay. A comment on a later line that's refused for a `{` is always the next game's.
+- *Limit:* only the layout counts. A remark on the earlier game goes to the next if there's no blank
+  line, or one above it. A heading for the next game stays with the earlier if the first blank line is
+  below it.
+
+**A result above the moves.** A game that has no moves has to be followed by a tag or the end of the
+text, apart from comments. If `1.` follows its result or `*`, it's refused at the `1.`. So is a real
+forfeit above a game that has no tags, even if both are clean scores. Give that game a tag.
+- *Limit:* a result that's typed among the tags still splits its game in two. And if a comment on a
+  later line is refused for a `{`, the game above is handed over, since that may hide a tag.
+
+**A Result with more text.** A Result that begins with a finished result, in any form that may end a
+game, and goes on with a blank and more text, counts as that result in every rule, whether it's read
+or set. Its value is kept as typed. So `0-2 forfait` is refused in a game that ends `2-0`.
+- *Limit:* any other value, such as `4-6`, `0:2`, `0-2, forfait` or `forfait 0-2`, is kept and not
+  compared. Nor is the text after the result.
+
 ## Slips that still get through
-No rule catches every slip. These are read with no warning, and can put a wrong record in the archive:
+No rule catches every slip. These too are read with no warning, and can put a wrong record in the
+archive:
 - **A forgotten `}`, if the next brace is a `}`.** That may be in a tag's value, in a `%` or `;`
   comment, or at the end of a comment whose `{` was forgotten too. All that's between is swallowed.
 - **A file that's cut off in a game that has no Result tag,** or whose tag is `*`, is a result that
@@ -152,7 +189,8 @@ A tag is refused, and the game left as it was, if:
 - It's a GameType other than 20.
 - It's a FEN that isn't a possible position, or isn't the one that the game's moves were played from.
 - It's a Result that gives another result, or `*`, to a finished game. An unfinished game takes any
-  result, which becomes its final result too, in draughts points.
+  result, which becomes its final result too, in draughts points. `0-2 forfait` counts as `0-2`, but
+  the tag keeps it as typed.
 
 `tag` then stops without printing that game, says why, and exits with 1:
 
@@ -196,7 +234,7 @@ Proved, for every position and every game:
   points instead.
 - Setting a tag never changes a move, its positions, a mark, a comment, a variation, or the result
   that ends a finished game. The Result tag can still disagree with that result, if it's set to a form
-  that the library doesn't know, such as `0-2 forfait`.
+  that the library doesn't know, such as `0:2`.
 - Setting a tag always refuses a bad name, and a value that has a line break or isn't in UTF-8. No
   other tag is refused, unless it's a FEN, a GameType or a Result.
 
@@ -211,6 +249,9 @@ Also only tested:
 - The refusals for a `{` in a comment, a missing final result and a blank line among the tags, and
   that they cost no earlier game. Generated clean scores are cut off at every byte from their Result
   tag to their final result.
+- The five rules for slips that are caught. Half a move, a `;` and a misplaced result are tried at each
+  place in generated collections. The lines between two games, and Results with more text, are
+  generated too. So are jumbles of lines, whose filed games have to read back when printed together.
 - A refusal's reason, line, column and message. The place is checked on generated scores that are
   cut off at every token and inside it, or have a stray token, an illegal move or damaged bytes.
 - Which entries are set aside, their refusals and tags, and where reading resumes. On damaged

@@ -390,6 +390,30 @@ test "README.md's slips that still get through each give one game, with this res
   expect read_all(text).map(one => one.outcome()) == [outcome]
 }
 
+test "README.md's limits of the slips that are caught give games with this many moves" {
+  (text, counts) = each(
+    (`[FEN "W:W50:BK5"] 31. 50-44 5-32. 44-40 2-0`, "3"),
+    (`[FEN "B:W22,23:B17"] 17x 28x19`, "1"),
+    (`[FEN "W:WK1:B16"] 1. 1- 1...`, "0"),
+    ("1. 32-28 % 19-23\n2-0", "1"),
+    ("[A \"b\"] 1. ; 32-28\n2-0", "0"),
+    ("1. 32-28 19-23; \{good} 2. 28x19\n2-0", "2"),
+    ("1. 32-28; ... 19-23\n2-0", "1"),
+    ("[White \"A\"]\n2-0\n[Black \"B\"]\n1. 32-28 2-0", "0 1"),
+    (`[Result "forfait 0-2"] 1. 32-28 2-0`, "1"),
+    (`[Result "0-2. Forfait"] 1. 32-28 2-0`, "1"),
+  )
+
+  expect read_all(text).map(one => "{one.all_plies().size}").join(" ") == counts
+}
+
+test "a forfeit is handed over before a runaway comment, which may hide the next game's tags" {
+  text = "[White \"A\"]\n2-0\n\{Round 2\n[White \"B\"] \{a}\n1. 32-28 *"
+  var offset: Size = 0
+  expect read_next_game(text, edit offset) is not none
+  expect read_next_game(text, edit offset) fails Problem { line: 3, column: 1, .. }
+}
+
 test "the accepted tags stop before a fault among them, and leave out a tag that's refused" {
   fault = each(
     `[A "2"]`,
