@@ -1,34 +1,34 @@
 # Notes
 
-## Open questions
-- Should `32 - 28` be refused when the dot after it is on a later line? The owner's rule says "even
-  past blanks". For now it is, since a move's number may be typed that way too (rule 15).
-
 ## Rules that always hold
 1. A move is accepted only if it's legal in the position reached, in a variation too.
-2. A legal move that's typed clearly is never refused, and an unclear one is never guessed at.
+2. A legal move that's typed clearly is never refused, and an unclear one is never guessed at. So a
+   move that lacks its last square is refused if a blank and the next move's number follow it, even
+   if that number's dot is on a later line.
 3. Two captures with the same endpoints that remove different pieces are never written alike. Every
-   other capture is written with just its endpoints.
-4. Reading a written score gives back every position, including those in variations.
-5. No comment, variation, tag or result is lost or doubled between reading and writing.
-6. No text, however damaged, crashes the archive program. It's refused with a line and a column.
-7. If a clean score with a finished result in its Result tag is cut off anywhere between that tag and
+   other capture is written with just its endpoints, unless every route is asked for.
+4. No comment, variation, tag or result is lost or doubled between reading and writing. A written
+   score, and whatever `clean`, `sift` or `tag` prints, reads back as the same games, with the same
+   comments, tags and results, and every position, including those in variations.
+5. No text, however damaged, crashes the archive program. It's refused with a line and a column.
+6. If a clean score with a finished result in its Result tag is cut off anywhere between that tag and
    its final result, it's refused.
-8. A refusal for a `{` in a comment, a missing final result or a blank line among the tags never
+7. A refusal for a `{` in a comment, a missing final result or a blank line among the tags never
    costs a game that came before the one at fault.
-9. Sifting loses and doubles nothing. If a text has entries, their bytes, joined in order, give it
+8. Sifting loses and doubles nothing. If a text has entries, their bytes, joined in order, give it
    back exactly, and none is empty.
-10. Up to and including the first refusal, sifting gives just what reading the collection gives.
-11. Among clean scores that have tags and are parted by blank lines, an illegal move costs its own
+9. Up to and including the first refusal, sifting gives just what reading the collection gives.
+10. Among clean scores that have tags and are parted by blank lines, an illegal move costs its own
     game and no other when they're sifted, and no part of that game is filed.
-12. Sifting takes time in step with the text's size, however many games are refused.
-13. Setting a tag leaves every other tag as it was, and in the same order.
-14. A refusal to set a tag leaves the game just as it was.
-15. A move that lacks its last square is refused if a blank and the next move's number follow it.
-16. Whatever `clean`, `sift` or `tag` prints reads back as the same games, with the same positions,
-    comments, tags and results.
-17. Setting Result never changes a finished result.
-18. Setting FEN never moves a game's moves to another position.
+11. Sifting takes time in step with the text's size, however many games are refused.
+12. Setting a tag leaves every other tag as it was, and in the same order. A refusal to set one
+    leaves the whole game as it was.
+13. Setting Result never changes a finished result, even one that came only from the tag. Another
+    result is refused, and so is `*`. A value that gives no result, such as "4-6" or an empty one, is
+    kept, and leaves the final result alone.
+14. Setting FEN never moves a game's moves to another position. Once a game has a move, the FEN has
+    to give the position that it starts from, however it's spelled. A game with no moves takes any
+    possible position, and then starts from it.
 
 ## Other rules
 - The notation is PDN, with the squares numbered 1 to 50 and White moving first.
@@ -93,9 +93,4 @@
   leaves ASIDE, which may be incomplete.
 - A tag is only set if the written score would give it back. So its value has to be UTF-8 with no LF
   or CR, and a FEN or a GameType has to be one that can be read.
-- Once a game has a move, a FEN that's set has to give the position that it starts from, however it's
-  spelled. A game with no moves takes any FEN, and then starts from that position.
-- A Result that's set is judged and written as one that's read, and gives an unfinished game its final
-  result. A finished game refuses another result, and `*` too, even if its result came only from its
-  tag. Any other value, such as "4-6" or an empty one, is kept, and leaves the final result alone.
 - `tag` judges its name and value for each game, so a file with no games never refuses them.
