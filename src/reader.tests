@@ -1,6 +1,7 @@
 import ./fen
 import ./moves { Move }
 import ./board
+import ./writer { write_game }
 
 test "the moves are replayed, and a short capture gets its route" {
   replayed = read_game("1. 33-28 18-23 2. 31-27 23-29 3. 34x23 17-22 4. 27x18 13x33")
@@ -159,6 +160,12 @@ test "a comment between games goes with the line that it's on" {
   expect games[1].all_items() == [:comment("c"), :comment("d"), :ply(0), :comment("e")]
 }
 
+test "a result's line goes on past a line break that's inside a comment" {
+  games = read_all("1. 32-28 2-0 \{won on\ntime} \{b}\n\{c}\n1. 33-28 *")
+  expect games.map(one => write_game(one, :when_needed))
+    == ["1. 32-28 \{won on\ntime} \{b} 2-0\n", "\{c} 1. 33-28 *\n"]
+}
+
 test "no kind of blank at the end of the result's line hides that the line has ended" {
   games = read_all("32-28 2-0" + each("\u{a0}", "\u{202f}", "\u{feff}", ".") + "\n\{a} 1. 31-27")
   expect games.map(one => copy one.all_items()) == [[:ply(0)], [:comment("a"), :ply(0)]]
@@ -313,6 +320,15 @@ test "a move may have a blank before its last square or a dot after it, but not 
   expect read_game("1. 32 - 28. 19-23 *") fails Problem { line: 1, column: 4, .. }
 }
 
+test "a dot on a later line makes a last square look like a move's number too" {
+  expect read_game("1. 32 - 28\n... 19-23 *") fails Problem {
+    reason: :syntax,
+    line: 1,
+    column: 4,
+    message: "this move may lack its last square: 28 looks like a move's number",
+  }
+}
+
 test "a ; between moves doesn't turn the rest of them into a comment" {
   expect read_game("[Result \"2-0\"]\n1. 32-28 19-23; 2. 28x19 14x23\n2-0") fails Problem {
     reason: :syntax,
@@ -364,6 +380,38 @@ test "a result above the moves doesn't split a game in two" {
   expect games.map(one => one.all_plies().size) == [0, 2]
 }
 
+test "a game with no moves is refused for what follows its result, in that thing's own words" {
+  misplaced = "the result above may be misplaced: a game with no moves needs a tag after it"
+  (rest, line, message) = each(
+    ("\{x}\n1. 32-28 *", 5, misplaced),
+    ("\{x}\n1... 19-23 *", 5, "the game has already ended"),
+    ("\{x\n1. 32-28 *", 4, "this comment is never closed"),
+    ("\{x}\nRonde 2", 5, "expected a move, a comment or a variation"),
+  )
+
+  var offset: Size = 0
+  _ = read_next_game("[White \"A\"]\n2-0\n\n{rest}", edit offset) catch found {
+    expect found == Problem { reason: :syntax, line, column: 1, message }
+    return
+  }
+
+  panic("it was accepted")
+}
+
+test "a fault in a game's own last comment is reported before one in what follows" {
+  text = concat(["[A \"b\"] 2-0 \{", [0xe8], "}\n", each("1. 32-28", "19-23", "Ronde 2", "\{x")])
+  expect read_game(text) fails Problem { reason: :encoding, line: 1, column: 13, .. }
+}
+
+test "a final result that contradicts the Result tag is refused, with the tag's points" {
+  expect read_game("[Result \"1-0 au temps\"]\n1. 32-28 0-2") fails Problem {
+    reason: :bad_tag,
+    line: 2,
+    column: 10,
+    message: "the Result tag says 2-0",
+  }
+}
+
 test "a Result tag counts even if more text follows its result" {
   forfeit = "[Result \"0-2 forfait\"]\n1. 32-28"
   expect read_game(forfeit + " 2-0") fails Problem { reason: :bad_tag, line: 2, column: 10, .. }
@@ -388,6 +436,28 @@ test "README.md's slips that still get through each give one game, with this res
   )
 
   expect read_all(text).map(one => one.outcome()) == [outcome]
+}
+
+test "a * that's meant to mark a forced move ends the game" {
+  text = "[Result \"2-0\"]\n1. 32-28 19-23 2. 28x19*"
+  expect write_game(read_game(text), :when_needed)
+    == "[Result \"2-0\"]\n\n1. 32-28 19-23 2. 28x19 2-0\n"
+  expect read_game(text + " 14x23") fails Problem {
+    reason: :syntax,
+    line: 2,
+    column: 26,
+    message: "the game has already ended",
+  }
+}
+
+test "2-08 that's cut off as 2-0 is read as a win" {
+  cut = read_game("[Result \"2-0\"]\n[FEN \"W:WK2:BK45\"]\n1. 2-0")
+  expect cut.outcome() == :white_won and cut.all_plies().is_empty()
+}
+
+test "a fen tag in small letters is kept, and sets up nothing" {
+  replayed = read_game("[fen \"W:W32:B1\"]\n1. 33-28 19-23 *")
+  expect replayed.tag("fen") == "W:W32:B1" and replayed.starting_position() == board.opening
 }
 
 test "README.md's limits of the slips that are caught give games with this many moves" {

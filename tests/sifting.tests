@@ -330,6 +330,12 @@ test "README.md's good games that are set aside" {
   expect_verdicts(["{illegal} \{a *\n\n{good} ;}"], ["2:4 White=A"])
 }
 
+test "README.md's tag below the last result, which is filed as a game" {
+  parts = ["[White \"A\"]\n1. 32-28 19-23 2-0\n", `[Annotator "X"]`]
+  expect_verdicts(parts, ["filed", "filed"])
+  expect write_game(read_game(parts[1]), :when_needed) == "[Annotator \"X\"]\n\n*\n"
+}
+
 test "README.md's comment that's parted from its game" {
   expect_verdicts(["{illegal} *\n\n\{Round 2}\n\n", good], ["2:4 White=A", "filed"])
 }

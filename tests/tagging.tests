@@ -130,6 +130,12 @@ test "a Result with more text counts as the result that it begins with, and is k
     == "[Result \"0-2 forfait\"]\n\n1. 32-28 0-2\n"
 }
 
+test "a result that came from a tag with more text is kept, and dots alone aren't more text" {
+  typed = "[Result \"1-0 au temps\"]\n1. 32-28 *"
+  expect refusal(typed, "Result", each("0-2", "*")) == "this game's result is 2-0"
+  expect tagged(typed, "Result", "1-0 ...") == "[Result \"2-0\"]\n\n1. 32-28 2-0\n"
+}
+
 const names: List<Text> = ["White", "white", "Round", "Result", "FEN", "GameType", "A b", ""]
 
 const values: List<Text> = [
