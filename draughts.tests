@@ -3,8 +3,8 @@
 import random
 import ./src/board
 import ./src/game { Item }
+import ./src/outcome { Outcome }
 import ./src/samples
-import ./src/tokens { Outcome }
 import ./src/typist { Typist, contents }
 
 fn expect_round_trip(typed: Typist) {

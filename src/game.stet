@@ -6,9 +6,10 @@ import ./header { BadTag, Header }
 import ./lines { Nesting }
 import ./moves { Move }
 import ./notation { Notation, Refusal }
+import ./outcome { Outcome }
 import ./rules
 import ./score
-import ./tokens { Outcome, Tag }
+import ./tag { Tag }
 
 // One side's move, with its whole route and the positions on each side of it.
 pub data Ply {

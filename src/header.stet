@@ -2,14 +2,16 @@
 
 import ./board { Position }
 import ./fen
-import ./tokens { Outcome, Tag }
+import ./outcome { Outcome }
+import ./tag { Tag, is_tag_name }
+import ./tokens { Scanner }
 
 // Why a tag was refused. `message` is for the typist.
 pub data BadTag { message: Text }
 
 // Makes a tag from a caller's bytes, unless a score couldn't hold it.
 pub fn to_tag(name: [u8], value: [u8]) -> Tag fails BadTag {
-  if not tokens.is_tag_name(name) {
+  if not is_tag_name(name) {
     fail BadTag {
       message: "a tag's name needs one or more ASCII letters, digits or _, and nothing else",
     }
@@ -50,7 +52,7 @@ pub fn Header.add(edit self, take tag: Tag) fails BadTag {
 // Replaces the value of the tag that has this name, or else adds the tag after the last.
 pub fn Header.set(edit self, take tag: Tag) fails BadTag {
   // Even * is refused for a finished game, since reading would put the result back in its place.
-  stated = if tag.name == "Result" { tokens.stated_outcome(tag.value) } else { none }
+  stated = if tag.name == "Result" { stated_outcome(tag.value) } else { none }
   if stated is some(outcome) and @outcome != :unknown and @outcome != outcome {
     fail BadTag { message: "this game's result is {@outcome.points}" }
   }
@@ -82,7 +84,23 @@ pub fn Header.settle(edit self, outcome: Outcome) fails BadTag {
   @outcome = outcome
 
   // A value that says more than its result stays as it was typed.
-  if edit @values.get("Result") is some(value) and tokens.parse_outcome(value) is not none {
+  if edit @values.get("Result") is some(value) and parse_outcome(value) is not none {
     value = outcome.points
   }
+}
+
+// Reads a text that holds just a result, in any form that may end a game.
+fn parse_outcome(text: Str) -> Outcome? {
+  var scanner = Scanner.new(text, 0)
+  token = scanner.next_token() catch _ { return none }
+  if token is :outcome(outcome) and scanner.peek_byte() is none { outcome } else { none }
+}
+
+// Reads a Result tag's value. A finished result may have a blank and more text after it, as in
+// "0-2 forfait".
+fn stated_outcome(value: Str) -> Outcome? {
+  var scanner = Scanner.new(value, 0)
+  token = scanner.next_token() catch _ { return none }
+  if token is :outcome(outcome) and outcome != :unknown and scanner.eat_blanks() { return outcome }
+  parse_outcome(value)
 }

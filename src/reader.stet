@@ -9,9 +9,11 @@ import ./header { Header }
 import ./lines
 import ./moves { Move }
 import ./notation { Notation }
+import ./outcome { Outcome }
 import ./problem { Problem }
 import ./rules
-import ./tokens { Outcome, Scanner, Tag }
+import ./tag { Tag }
+import ./tokens { Scanner }
 
 pub fn read_game(text: [u8]) -> Game fails Problem {
   claim if succeeds { result.nesting().outer.is_empty() }

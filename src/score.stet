@@ -5,7 +5,7 @@ import ./game { Item, Ply }
 import ./moves { Move }
 import ./notation { Notation }
 import ./rules
-import ./tokens { Outcome, Tag }
+import ./tag { Tag }
 import ./writer { Routes }
 
 // A text without its spaces and line breaks, so that how its lines are filled doesn't matter.

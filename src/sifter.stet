@@ -3,7 +3,8 @@
 import ./game { Game }
 import ./problem { Place, Problem }
 import ./reader
-import ./tokens { Scanner, Tag }
+import ./tag { Tag }
+import ./tokens { Scanner }
 
 // A part of a collection, which covers its bytes from `start` up to but not including `end`.
 // Entries are numbered from 1.

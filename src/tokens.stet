@@ -3,44 +3,9 @@
 
 import ./board { Square }
 import ./notation { Notation }
+import ./outcome { Outcome, outcome_of }
 import ./problem { Place, Problem, Reason }
-
-// A header line, such as [White "Baba Sy"].
-pub data Tag { name: Text, value: Text }
-
-// How a game ended. It's `unknown` for a game that's unfinished or has no result.
-pub table Outcome | points: Str {
-  unknown         | "*"
-  white_won       | "2-0"
-  black_won       | "0-2"
-  drawn           | "1-1"
-  both_lost       | "0-0"
-}
-
-// A win is worth two points in draughts, but many people type it as in chess.
-table outcome_of(points: Str) -> Outcome? {
-  "2-0" or "1-0" => :white_won
-  "0-2" or "0-1" => :black_won
-  "1-1"          => :drawn
-  "0-0"          => :both_lost
-  else           => none
-}
-
-// Reads a text that holds just a result, in any form that may end a game.
-pub fn parse_outcome(text: Str) -> Outcome? {
-  var scanner = Scanner.new(text, 0)
-  token = scanner.next_token() catch _ { return none }
-  if token is :outcome(outcome) and scanner.peek_byte() is none { outcome } else { none }
-}
-
-// Reads a Result tag's value. A finished result may have a blank and more text after it, as in
-// "0-2 forfait".
-pub fn stated_outcome(value: Str) -> Outcome? {
-  var scanner = Scanner.new(value, 0)
-  token = scanner.next_token() catch _ { return none }
-  if token is :outcome(outcome) and outcome != :unknown and scanner.eat_blanks() { return outcome }
-  parse_outcome(value)
-}
+import ./tag { Tag, name_bytes }
 
 pub type Token =
   | tag(Tag)
@@ -108,11 +73,6 @@ const blanks = ascii_set(" \t\r\n")
 const line_ends = ascii_set("\r\n")
 const braces = ascii_set("\{}")
 const judgments = ascii_set("!?")
-const name_bytes = ascii_set_where(c => c is 'A'..='Z' | 'a'..='z' | '0'..='9' | '_')
-
-pub fn is_tag_name(name: [u8]) -> Bool {
-  not name.is_empty() and name.all(byte => name_bytes.has(byte))
-}
 
 pub fn has_line_end(text: [u8]) -> Bool { text.find_in(line_ends) is not none }
 
@@ -476,7 +436,7 @@ fn Scanner.skip_blanks(edit self) {
 }
 
 // Skips any blanks, and returns whether there were some.
-fn Scanner.eat_blanks(edit self) -> Bool {
+pub fn Scanner.eat_blanks(edit self) -> Bool {
   claim @goes_on_from(old self)
 
   from = @at

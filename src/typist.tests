@@ -5,8 +5,9 @@ import ./board { Position }
 import ./fen
 import ./game { Game, Item }
 import ./model
+import ./outcome { Outcome }
 import ./samples
-import ./tokens { Outcome, Tag }
+import ./tag { Tag }
 
 // What one game should hold.
 pub data Contents {

@@ -4,7 +4,7 @@ import ./game { Game, Ply }
 import ./notation
 import ./rules
 import ./score { ink }
-import ./tokens { Tag }
+import ./tag { Tag }
 
 // Which captures are written with their whole route.
 pub type Routes =

@@ -5,7 +5,8 @@ import /draughts { read_game, write_game }
 import /src/fen
 import /src/game { Game }
 import /src/header { BadTag }
-import /src/tokens { Outcome, Tag }
+import /src/outcome { Outcome }
+import /src/tag { Tag }
 import /src/typist { Contents, Typist, contents }
 
 // Returns the clean score with the tag set, which has to read back as the same game.
