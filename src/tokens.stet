@@ -76,11 +76,18 @@ const judgments = ascii_set("!?")
 
 pub fn has_line_end(text: [u8]) -> Bool { text.find_in(line_ends) is not none }
 
+// Returns whether a run of blanks holds a whole line, which takes two line ends.
+fn holds_blank_line(gap: [u8]) -> Bool {
+  // A CR LF is two bytes but one line end, so then a second line end takes a third byte.
+  bytes_needed = if gap.contains("\r\n") { 3 } else { 2 }
+  gap.count(byte => line_ends.has(byte)) >= bytes_needed
+}
+
 // Returns whether the next token begins on a later line.
 pub fn Scanner.is_at_line_end(self) -> Bool {
   var ahead = self
   _ = ahead.peek_byte()
-  @text[@at..ahead.at].find_in(line_ends) is not none
+  has_line_end(@text[@at..ahead.at])
 }
 
 // Returns whether a line that's empty, or holds only blanks, comes before the next token.
@@ -91,14 +98,9 @@ pub fn Scanner.is_before_blank_line(self) -> Bool {
 
     from = ahead.at
     ahead.skip_blanks()
-    if has_two_line_ends(ahead.text[from..ahead.at]) { return true }
-    if not ahead.eat_dots() { return false }
+    if holds_blank_line(ahead.text[from..ahead.at]) { return true }
+    if not ahead.eat_dot() { return false }
   }
-}
-
-fn has_two_line_ends(gap: [u8]) -> Bool {
-  first_size = if gap.contains("\r\n") { 2 } else { 1 }
-  gap.count(byte => line_ends.has(byte)) > first_size
 }
 
 // Returns whether the latest token is typed just so, and not a byte comes after it.
@@ -111,7 +113,7 @@ pub fn Scanner.peek_byte(edit self) -> u8? {
   claim has_nothing_to_read(@text, old @at, @at)
 
   @skip_blanks()
-  while @eat_dots() {
+  while @eat_dot() {
     decreases @left()
 
     // Only dots and blanks have been skipped.
@@ -212,8 +214,8 @@ fn Scanner.skip_to_likely_game(edit self) {
     from = @at
     @skip_blanks()
     gap = @text[from..@at]
-    if byte != ']' and @text.get(@at) == '[' and has_two_line_ends(gap) { return }
-    if gap.find_in(line_ends) is not none { is_in_line_comment = false }
+    if byte != ']' and @text.get(@at) == '[' and holds_blank_line(gap) { return }
+    if has_line_end(gap) { is_in_line_comment = false }
   }
 }
 
@@ -266,7 +268,7 @@ fn Scanner.read_numeric(edit self) -> Token {
   if @eat(".") {
     number = @move_number(first)
     @skip_blanks()
-    return if @eat_dots() { :reply_number(number) } else { :number(number) }
+    return if @eat_dot() { :reply_number(number) } else { :number(number) }
   }
 
   if @eat_dash() { return @read_plain_move_or_outcome(first) }
@@ -346,7 +348,7 @@ fn Scanner.later_square(self, number: [u8], is_after_blank: Bool) -> Square {
 fn Scanner.is_before_dot(self) -> Bool {
   var ahead = self
   ahead.skip_blanks()
-  ahead.eat_dots()
+  ahead.eat_dot()
 }
 
 // Reads the rest of one of PDN's numbered annotations, such as $14.
@@ -444,7 +446,7 @@ pub fn Scanner.eat_blanks(edit self) -> Bool {
   @at > from
 }
 
-fn Scanner.eat_dots(edit self) -> Bool { @eat(".") or @eat("…") }
+fn Scanner.eat_dot(edit self) -> Bool { @eat(".") or @eat("…") }
 
 fn Scanner.eat_dash(edit self) -> Bool { @eat("-") or @eat("–") }
 
