@@ -101,6 +101,9 @@ fn parse_outcome(text: Str) -> Outcome? {
 fn stated_outcome(value: Str) -> Outcome? {
   var scanner = Scanner.new(value, 0)
   token = scanner.next_token() catch _ { return none }
-  if token is :outcome(outcome) and outcome != :unknown and scanner.eat_blanks() { return outcome }
+  if token is :outcome(outcome) and outcome != :unknown and not scanner.eat_blanks().is_empty() {
+    return outcome
+  }
+
   parse_outcome(value)
 }

@@ -1,4 +1,5 @@
-// Splits a collection into entries, each of which is a game or is set aside.
+// Splits a collection into entries, each of which is a game or is set aside, and finds where
+// reading resumes after a refusal.
 
 import ./game { Game }
 import ./problem { Place, Problem }
@@ -45,10 +46,67 @@ fn judge(edit scanner: Scanner) -> Verdict {
   var ahead = scanner
   replayed = reader.read_one(edit ahead) catch refusal {
     tags = reader.accepted_tags(scanner)
-    scanner.skip_to_game_below(refusal.line)
+    skip_to_game_below(edit scanner, refusal.line)
     return :set_aside(SetAside { problem: refusal, tags })
   }
 
   scanner = ahead
   :game(replayed)
+}
+
+// Moves from a token to the first likely game that's below a line, or else to the end.
+fn skip_to_game_below(edit scanner: Scanner, line: Int) {
+  claim scanner.goes_on_from(old scanner) and (scanner.at > old scanner.at or scanner.left() == 0)
+
+  var place = scanner.place()
+  loop {
+    decreases scanner.left()
+
+    skip_to_likely_game(edit scanner)
+    place = place.moved_to(scanner.text, scanner.at)
+    if place.line > line or scanner.at == scanner.text.size { return }
+  }
+}
+
+// Moves from a token, through text that may be damaged, to the next [ that probably begins a game,
+// or else to the end. That [ is first on its line, below a blank line that's outside any comment.
+// What comes before the blank line can't end with ], since that may be a tag of the same game.
+fn skip_to_likely_game(edit scanner: Scanner) {
+  claim scanner.goes_on_from(old scanner) and (scanner.at > old scanner.at or scanner.left() == 0)
+  claim scanner.left() == 0 or scanner.text.get(scanner.at) == '['
+
+  var is_in_line_comment = false
+  while scanner.text.get(scanner.at) is some(byte) {
+    decreases scanner.left()
+
+    _ = scanner.eat_bytes(1)
+    match byte {
+      _ if is_in_line_comment => {}
+      '%' | ';' => is_in_line_comment = true
+      '{' => skip_closed_comment(edit scanner)
+      '[' => skip_name_and_value(edit scanner)
+      else => {}
+    }
+
+    gap = scanner.eat_blanks()
+    is_at_bracket = scanner.text.get(scanner.at) == '['
+    if byte != ']' and is_at_bracket and tokens.holds_blank_line(gap) { return }
+    if is_in_line_comment and tokens.has_line_end(gap) { is_in_line_comment = false }
+  }
+}
+
+// Moves past the rest of a comment in braces, unless it meets another { or the end of the text.
+fn skip_closed_comment(edit scanner: Scanner) {
+  rest = scanner.text[scanner.at..]
+  if rest.find_in(tokens.braces) is some(size) and rest.get(size) == '}' {
+    _ = scanner.eat_bytes(size + 1)
+  }
+}
+
+// Moves past what follows a tag's [, up to the quote that closes its value, if there is one.
+fn skip_name_and_value(edit scanner: Scanner) {
+  claim scanner.goes_on_from(old scanner)
+
+  var ahead = scanner
+  if ahead.read_name_and_value() is not none { scanner = ahead }
 }

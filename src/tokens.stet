@@ -22,7 +22,7 @@ pub type Token =
 
 // `start` is where the latest token began. A problem's line and column are counted on from
 // `origin`.
-pub type Scanner { text: [u8], origin: Place, start: Size, pub readonly at: Size }
+pub type Scanner { pub readonly text: [u8], origin: Place, start: Size, pub readonly at: Size }
   where origin.offset <= start <= at <= text.size
 
 pub fn Scanner.new(text: [u8], at: Size) -> Scanner {
@@ -71,13 +71,13 @@ pub fn Scanner.problem(self, reason: Reason, take message: Text) -> Problem {
 const digits = ascii_set("0123456789")
 const blanks = ascii_set(" \t\r\n")
 const line_ends = ascii_set("\r\n")
-const braces = ascii_set("\{}")
+pub const braces = ascii_set("\{}")
 const judgments = ascii_set("!?")
 
 pub fn has_line_end(text: [u8]) -> Bool { text.find_in(line_ends) is not none }
 
 // Returns whether a run of blanks holds a whole line, which takes two line ends.
-fn holds_blank_line(gap: [u8]) -> Bool {
+pub fn holds_blank_line(gap: [u8]) -> Bool {
   // A CR LF is two bytes but one line end, so then a second line end takes a third byte.
   bytes_needed = if gap.contains("\r\n") { 3 } else { 2 }
   gap.count(byte => line_ends.has(byte)) >= bytes_needed
@@ -96,9 +96,7 @@ pub fn Scanner.is_before_blank_line(self) -> Bool {
   loop {
     decreases ahead.left()
 
-    from = ahead.at
-    ahead.skip_blanks()
-    if holds_blank_line(ahead.text[from..ahead.at]) { return true }
+    if holds_blank_line(ahead.eat_blanks()) { return true }
     if not ahead.eat_dot() { return false }
   }
 }
@@ -177,62 +175,6 @@ pub fn Scanner.is_at_semicolon_before_numeral(self) -> Bool {
   not has_line_end(@text[@at..ahead.at]) and (ahead.run_size(digits) > 0 or ahead.eat("½"))
 }
 
-// Moves from a token to the first likely game that's below a line, or else to the end.
-pub fn Scanner.skip_to_game_below(edit self, line: Int) {
-  claim @goes_on_from(old self) and (@at > old @at or @left() == 0)
-
-  var place = @origin
-  loop {
-    decreases @left()
-
-    @skip_to_likely_game()
-    place = place.moved_to(@text, @at)
-    if place.line > line or @at == @text.size { return }
-  }
-}
-
-// Moves from a token, through text that may be damaged, to the next [ that probably begins a game,
-// or else to the end. That [ is first on its line, below a blank line that's outside any comment.
-// What comes before the blank line can't end with ], since that may be a tag of the same game.
-fn Scanner.skip_to_likely_game(edit self) {
-  claim @goes_on_from(old self) and (@at > old @at or @left() == 0)
-  claim @left() == 0 or @text.get(@at) == '['
-
-  var is_in_line_comment = false
-  while @text.get(@at) is some(byte) {
-    decreases @left()
-
-    @at += 1
-    match byte {
-      _ if is_in_line_comment => {}
-      '%' | ';' => is_in_line_comment = true
-      '{' => @skip_closed_comment()
-      '[' => @skip_name_and_value()
-      else => {}
-    }
-
-    from = @at
-    @skip_blanks()
-    gap = @text[from..@at]
-    if byte != ']' and @text.get(@at) == '[' and holds_blank_line(gap) { return }
-    if has_line_end(gap) { is_in_line_comment = false }
-  }
-}
-
-// Moves past the rest of a comment in braces, unless it meets another { or the end of the text.
-fn Scanner.skip_closed_comment(edit self) {
-  rest = @text[@at..]
-  if rest.find_in(braces) is some(size) and rest.get(size) == '}' { @at += size + 1 }
-}
-
-// Moves past what follows a tag's [, up to the quote that closes its value, if there is one.
-fn Scanner.skip_name_and_value(edit self) {
-  claim @goes_on_from(old self)
-
-  var ahead = self
-  if ahead.read_name_and_value() is not none { self = ahead }
-}
-
 // Reads a token that begins with a symbol.
 fn Scanner.read_symbolic(edit self) -> Token {
   claim @goes_on_from(old self) and (fails or @at > old @at)
@@ -293,7 +235,7 @@ fn Scanner.read_draw_in_halves(edit self, half: Str) -> Token {
 fn Scanner.read_plain_move_or_outcome(edit self, first: [u8]) -> Token {
   claim @goes_on_from(old self)
 
-  is_after_blank = @eat_blanks()
+  is_after_blank = not @eat_blanks().is_empty()
   second = @eat_digits()
   if first is [a] and second is [b] and outcome_of("{Char(a)}-{Char(b)}") is some(outcome) {
     return :outcome(outcome)
@@ -310,7 +252,7 @@ fn Scanner.read_capture(edit self, first: [u8]) -> Notation {
   loop {
     decreases @left()
 
-    is_after_blank = @eat_blanks()
+    is_after_blank = not @eat_blanks().is_empty()
     number = @eat_digits()
     stop = @later_square(number, is_after_blank)
     @skip_blanks()
@@ -388,7 +330,7 @@ fn Scanner.read_tag(edit self) -> Tag {
   fail @problem(:syntax, `expected a tag such as [White "Baba Sy"]`)
 }
 
-fn Scanner.read_name_and_value(edit self) -> ([u8], List<u8>)? {
+pub fn Scanner.read_name_and_value(edit self) -> ([u8], List<u8>)? {
   claim @goes_on_from(old self)
 
   @skip_blanks()
@@ -433,17 +375,20 @@ fn Scanner.skip_blanks(edit self) {
     invariant has_nothing_to_read(@text, old @at, @at)
 
     @at = @text.skip(@at, blanks)
+
+    // No other blank is ASCII, so most calls can stop here. Sifting makes one for each byte.
+    if @text.get(@at) is some(0..=0x7f) { return }
     if not (@eat("\u{a0}") or @eat("\u{202f}") or @eat("\u{feff}")) { return }
   }
 }
 
-// Skips any blanks, and returns whether there were some.
-pub fn Scanner.eat_blanks(edit self) -> Bool {
+// Skips any blanks, and returns them.
+pub fn Scanner.eat_blanks(edit self) -> [u8] {
   claim @goes_on_from(old self)
 
   from = @at
   @skip_blanks()
-  @at > from
+  @text[from..@at]
 }
 
 fn Scanner.eat_dot(edit self) -> Bool { @eat(".") or @eat("…") }
@@ -470,7 +415,7 @@ fn Scanner.eat_text(edit self, size: Size) -> Text {
   @decode(bytes)
 }
 
-fn Scanner.eat_bytes(edit self, size: Size) -> [u8] {
+pub fn Scanner.eat_bytes(edit self, size: Size) -> [u8] {
   require size <= @text.size - @at
 
   @at += size
