@@ -3,6 +3,7 @@
 part read_back
 
 import ./board { Position, Square }
+import ./ending { read_ending }
 import ./explain
 import ./game { Game }
 import ./header { Header }
@@ -46,8 +47,7 @@ pub fn read_one(edit scanner: Scanner) -> Game {
   var replay = read_header(edit scanner)
   replay.read_moves(edit scanner)
   var replayed = replay.finish(scanner)
-  read_afterword(edit scanner, edit replayed)
-  if replayed.all_plies().is_empty() { check_no_moves_follow(scanner) }
+  read_ending(edit scanner, edit replayed)
   replayed
 }
 
@@ -107,57 +107,6 @@ fn Preamble.read(edit self, edit scanner: Scanner) {
 
 const parted_tags = "a blank line parts this tag from the one before, which may be another game's"
 
-// Reads the comments after the result, such as how the game was lost, up to those that introduce
-// the next game.
-fn read_afterword(edit scanner: Scanner, edit replayed: Game) {
-  claim replayed.nesting() == (old replayed).nesting()
-  claim scanner.goes_on_from(old scanner)
-
-  parting = find_parting(scanner)
-  loop {
-    decreases scanner.left()
-
-    if parting == :blank_line and scanner.is_before_blank_line() { return }
-    if parting == :line_end and scanner.is_at_line_end() { return }
-    replayed.add_comment(scanner.next_comment() else break)
-  }
-
-  // A move that was mistyped as a result mustn't cut its game short.
-  if parting is none and scanner.next_token() is not :end {
-    fail scanner.problem(:syntax, "the game has already ended")
-  }
-}
-
-// What parts a game's comments from the next game's: the first blank line between the two games, or
-// else the first line end.
-type Parting = blank_line | line_end
-
-// Returns none unless a game begins after any comments. What they hold may be that game's fault,
-// so it isn't judged here. A runaway comment may have swallowed a game's start, and counts as one.
-fn find_parting(scanner: Scanner) -> Parting? {
-  var ahead = scanner
-  has_blank_line = ahead.skip_comments() catch _ { return none }
-  has_next_game = ahead.peek_byte() == '['
-    or ahead.is_at_runaway_comment()
-    or (ahead.next_token() catch _ { return none }) is :number(1)
-
-  if not has_next_game { return none }
-  if has_blank_line { :blank_line } else { :line_end }
-}
-
-// Moves that have no tags, below a game that has no moves, are probably that game's own.
-fn check_no_moves_follow(scanner: Scanner) {
-  var ahead = scanner
-  _ = ahead.skip_comments() catch _ { return }
-
-  // Any fault here is the next game's.
-  token = ahead.next_token() catch _ { return }
-  if token is :number(1) { fail ahead.problem(:syntax, misplaced_result) }
-}
-
-const misplaced_result =
-  "the result above may be misplaced: a game with no moves needs a tag after it"
-
 // A game that's being read. Its methods take the scanner to say where a problem is.
 type Replay {
   game: Game,
@@ -199,7 +148,11 @@ fn Replay.read_moves(edit self, edit scanner: Scanner) {
       :comment(comment) => @add_comment(comment)
       :open => @open_variation(scanner)
       :close => @close_variation(scanner)
-      :outcome(outcome) => return @settle(outcome, scanner)
+      :outcome(outcome) => {
+        @settle(outcome, scanner)
+        if @is_at_cut_move(scanner) { @check_no_result_is_due() }
+        return
+      }
       :tag(_) => panic("the loop stops before a tag")
       :end => return @check_no_result_is_due()
     }
@@ -288,7 +241,6 @@ fn Replay.close_variation(edit self, scanner: Scanner) {
 
 fn Replay.settle(edit self, outcome: Outcome, scanner: Scanner) {
   @game.settle(outcome) catch bad { fail scanner.problem(:bad_tag, bad.message) }
-  if @is_at_cut_move(scanner) { @check_no_result_is_due() }
 }
 
 // Returns whether the result that was just read may be a king's 1-12 or 1-18, cut off as 1-1. A

@@ -97,10 +97,8 @@ fn skip_to_likely_game(edit scanner: Scanner) {
 
 // Moves past the rest of a comment in braces, unless it meets another { or the end of the text.
 fn skip_closed_comment(edit scanner: Scanner) {
-  rest = scanner.text[scanner.at..]
-  if rest.find_in(tokens.braces) is some(size) and rest.get(size) == '}' {
-    _ = scanner.eat_bytes(size + 1)
-  }
+  size = tokens.find_closing_brace(scanner.text[scanner.at..]) else return
+  _ = scanner.eat_bytes(size + 1)
 }
 
 // Moves past what follows a tag's [, up to the quote that closes its value, if there is one.

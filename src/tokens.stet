@@ -71,7 +71,7 @@ pub fn Scanner.problem(self, reason: Reason, take message: Text) -> Problem {
 const digits = ascii_set("0123456789")
 const blanks = ascii_set(" \t\r\n")
 const line_ends = ascii_set("\r\n")
-pub const braces = ascii_set("\{}")
+const braces = ascii_set("\{}")
 const judgments = ascii_set("!?")
 
 pub fn has_line_end(text: [u8]) -> Bool { text.find_in(line_ends) is not none }
@@ -146,17 +146,15 @@ pub fn Scanner.next_comment(edit self) -> Text? {
   @decode(comment)
 }
 
-// Moves past any comments, whatever their encoding, but stops at a runaway one. Returns whether it
-// passed a blank line that's outside them.
+// Moves past any comments, whatever their encoding, but stops at one that isn't closed. Returns
+// whether it passed a blank line that's outside them.
 pub fn Scanner.skip_comments(edit self) -> Bool {
   var has_blank_line = false
   loop {
     decreases @left()
 
     if @is_before_blank_line() { has_blank_line = true }
-    if @peek_byte() is none or @is_at_runaway_comment() or @eat_comment() is none {
-      return has_blank_line
-    }
+    if @peek_byte() is none or @eat_closed_comment() is none { return has_blank_line }
   }
 }
 
@@ -304,19 +302,35 @@ fn Scanner.eat_comment(edit self) -> [u8]? {
   claim @goes_on_from(old self)
   claim if succeeds { (result is none) == (@at == old @at) }
 
-  if @eat("%") or @eat(";") {
-    return @eat_bytes(@text[@at..].find_in(line_ends) else (@text.size - @at))
-  }
-
+  if @eat_closed_comment() is some(comment) { return comment }
+  if @text.get(@at) != '{' { return none }
   if @is_at_runaway_comment() {
     fail @problem(:syntax, "this comment isn't closed before the next \{")
   }
 
-  if not @eat("\{") { return none }
-  size = @text[@at..].find('}') else fail @problem(:syntax, "this comment is never closed")
-  comment = @eat_bytes(size)
-  @at += 1
-  comment
+  fail @problem(:syntax, "this comment is never closed")
+}
+
+// A line comment is always closed. One in braces is closed if its next brace is a }.
+fn Scanner.eat_closed_comment(edit self) -> [u8]? {
+  claim @goes_on_from(old self) and (result is none) == (@at == old @at)
+
+  if @eat("%") or @eat(";") {
+    return @eat_bytes(@text[@at..].find_in(line_ends) else (@text.size - @at))
+  }
+
+  rest = try @text[@at..].strip_prefix("\{")
+  size = try find_closing_brace(rest)
+  @at += size + 2
+  rest[..size]
+}
+
+// Returns where the } is in what follows a {, unless another { or the end of the text comes first.
+pub fn find_closing_brace(rest: [u8]) -> Size? {
+  claim if result is some(at) { at < rest.size }
+
+  at = try rest.find_in(braces)
+  if rest[at] == '}' { at } else { none }
 }
 
 fn Scanner.read_tag(edit self) -> Tag {
