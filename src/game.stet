@@ -1,7 +1,6 @@
 // A game that has been replayed.
 
 import ./board { Position, Square, Squares }
-import ./fen
 import ./header { BadTag, Header }
 import ./lines { Nesting }
 import ./moves { Move }
@@ -150,15 +149,8 @@ export fn Game.set_tag(edit self, name: [u8], value: [u8]) fails BadTag {
     succeeds or name == "FEN".bytes or name == "GameType".bytes or name == "Result".bytes
   }
 
-  tag = header.to_tag(name, value)
-  if tag.name == "FEN"
-      and not @plies.is_empty()
-      and fen.parse(tag.value) is some(start)
-      and start != @starting_position() {
-    fail BadTag { message: "this game's moves were played from another position" }
-  }
-
-  @header.set(tag)
+  played_from = if @plies.is_empty() { none } else { some(@starting_position()) }
+  @header.set(header.to_tag(name, value), played_from)
 }
 
 // Returns the result, from the end of the score or from its Result tag.

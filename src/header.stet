@@ -46,64 +46,81 @@ pub fn Header.tags(self) -> List<Tag> { @values.map((name, value) => Tag { name,
 // A tag that's refused isn't kept.
 pub fn Header.add(edit self, take tag: Tag) fails BadTag {
   if @values.has(tag.name) { fail BadTag { message: "there's already a {tag.name} tag" } }
-  @set(tag)
+  @set(tag, played_from: none)
 }
 
 // Replaces the value of the tag that has this name, or else adds the tag after the last.
-pub fn Header.set(edit self, take tag: Tag) fails BadTag {
-  // Even * is refused for a finished game, since reading would put the result back in its place.
-  stated = if tag.name == "Result" { stated_outcome(tag.value) } else { none }
-  if stated is some(outcome) and @outcome != :unknown and @outcome != outcome {
-    fail BadTag { message: "this game's result is {@outcome.points}" }
-  }
+// `played_from` is the position before the game's first move, or none if it has no move yet.
+pub fn Header.set(edit self, take tag: Tag, played_from: Position?) fails BadTag {
+  match tag.name {
+    "GameType" => check_game_type(tag.value)
+    "FEN" => @setup = read_setup(tag.value, played_from)
 
-  if tag.name == "GameType" and tag.value.cut(',').0.trim() != international {
-    fail BadTag { message: "only international draughts, GameType 20, can be read" }
-  }
-
-  if tag.name == "FEN" {
-    @setup = fen.parse(tag.value) else fail BadTag { message: "this FEN isn't a possible position" }
+    // A value that states no result, such as "4-6", is only kept.
+    "Result" => if read_result(tag.value) is some(stated) {
+      @record(stated.outcome, complaint: "this game's result is")
+      respell(edit tag.value, stated, @outcome)
+    }
+    else => {}
   }
 
   @values[tag.name] = tag.value
-
-  // A result in some other system of points stays as it was typed.
-  if stated is some(outcome) { @settle(outcome) }
 }
 
 const international = "20"
 
-// Records a result, from the Result tag or from the end of the moves. PDN also uses * just to end a
-// game, so that doesn't contradict the tag.
+fn check_game_type(value: Str) {
+  if value.cut(',').0.trim() != international {
+    fail BadTag { message: "only international draughts, GameType 20, can be read" }
+  }
+}
+
+fn read_setup(value: Str, played_from: Position?) -> Position {
+  setup = fen.parse(value) else fail BadTag { message: "this FEN isn't a possible position" }
+  if played_from is some(start) and start != setup {
+    fail BadTag { message: "this game's moves were played from another position" }
+  }
+
+  setup
+}
+
+// Takes the result from the end of the moves. PDN also uses * just to end a game, so there it
+// doesn't contradict the tag.
 pub fn Header.settle(edit self, outcome: Outcome) fails BadTag {
   if outcome == :unknown { return }
+  @record(outcome, complaint: "the Result tag says")
+  if edit @values.get("Result") is some(value) and read_result(value) is some(stated) {
+    respell(edit value, stated, outcome)
+  }
+}
+
+// A finished game keeps its result. Even * is refused, since reading would put the result back in
+// its place. A refusal's message is the complaint, and then the result that stands.
+fn Header.record(edit self, outcome: Outcome, complaint: Str) {
   if @outcome != :unknown and @outcome != outcome {
-    fail BadTag { message: "the Result tag says {@outcome.points}" }
+    fail BadTag { message: "{complaint} {@outcome.points}" }
   }
 
   @outcome = outcome
-
-  // A value that says more than its result stays as it was typed.
-  if edit @values.get("Result") is some(value) and parse_outcome(value) is not none {
-    value = outcome.points
-  }
 }
 
-// Reads a text that holds just a result, in any form that may end a game.
-fn parse_outcome(text: Str) -> Outcome? {
-  var scanner = Scanner.new(text, 0)
-  token = scanner.next_token() catch _ { return none }
-  if token is :outcome(outcome) and scanner.peek_byte() is none { outcome } else { none }
+// A finished game's Result tag has its points, unless it says more, when it stays as it was typed.
+fn respell(edit value: Text, stated: StatedResult, outcome: Outcome) {
+  if outcome != :unknown and not stated.has_more_text { value = outcome.points }
 }
 
-// Reads a Result tag's value. A finished result may have a blank and more text after it, as in
-// "0-2 forfait".
-fn stated_outcome(value: Str) -> Outcome? {
+// What a Result tag's value says.
+type StatedResult { outcome: Outcome, has_more_text: Bool }
+
+// Reads a result in any form that may end a game. A finished one may have a blank and more text
+// after it, as in "0-2 forfait". Returns none for any other value.
+fn read_result(value: Str) -> StatedResult? {
   var scanner = Scanner.new(value, 0)
   token = scanner.next_token() catch _ { return none }
-  if token is :outcome(outcome) and outcome != :unknown and not scanner.eat_blanks().is_empty() {
-    return outcome
-  }
+  :outcome(outcome) = token else return none
 
-  parse_outcome(value)
+  has_blank = not scanner.eat_blanks().is_empty()
+  has_more_text = scanner.peek_byte() is not none
+  if has_more_text and (outcome == :unknown or not has_blank) { return none }
+  StatedResult { outcome, has_more_text }
 }
