@@ -2,6 +2,7 @@
 
 import random
 import ./src/board
+import ./src/collection { read_all }
 import ./src/game { Item }
 import ./src/outcome { Outcome }
 import ./src/samples
@@ -30,22 +31,16 @@ test "a study full of long captures keeps every position" {
   }
 }
 
-fn read_collection(text: [u8]) -> List<Game> {
-  var offset: Size = 0, games = List<Game>()
-  while read_next_game(text, edit offset) is some(next) { games.push(next) }
-  games
-}
-
 test "each game of a collection keeps its own tags, comments and result" (seed: u64) {
   var typed = Typist { rng: random.new(seed) }
   expected = typed.type_collection(8)
-  games = read_collection(typed.text)
+  games = read_all(typed.text)
   expect games.map(contents) == expected
 
   // An archive may put a blank line between scores, or nothing.
   for routes in Routes.all {
     scores = games.map(one => write_game(one, routes))
-    expect read_collection(scores.join("")) == games and read_collection(scores.join("\n")) == games
+    expect read_all(scores.join("")) == games and read_all(scores.join("\n")) == games
   }
 }
 
@@ -226,7 +221,7 @@ test "each comment between two games goes to one of them, by the first blank lin
   earlier = [Item.ply(0)] + comments[..parting].flat_map(found => found)
   later = comments[parting..].flat_map(found => found)
   for next in ["[A \"b\"]\n\n33-28", "1.\n\n33-28"] {
-    expect read_collection(text + next).map(one => copy one.all_items())
+    expect read_all(text + next).map(one => copy one.all_items())
       == [earlier, later + [Item.ply(0)]]
   }
 

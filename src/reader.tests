@@ -1,6 +1,7 @@
+import ./board
+import ./collection { Reading, read_all, read_until_refused }
 import ./fen
 import ./moves { Move }
-import ./board
 import ./writer { write_game }
 
 test "the moves are replayed, and a short capture gets its route" {
@@ -139,12 +140,6 @@ test "only comments may follow the result" {
 test "a game needs a tag or a move" {
   expect read_game(each("", " \n", "*", "\{a} 2-0")) fails Problem { reason: :no_game, .. }
   expect read_game(`[White "Forfeit"] 0-2`).outcome() == :black_won
-}
-
-fn read_all(text: Str) -> List<Game> {
-  var offset: Size = 0, games = List<Game>()
-  while read_next_game(text, edit offset) is some(next) { games.push(next) }
-  games
 }
 
 test "a game in a collection ends at its result or at the next game's tags" {
@@ -389,13 +384,8 @@ test "a game with no moves is refused for what follows its result, in that thing
     ("\{x}\nRonde 2", 5, "expected a move, a comment or a variation"),
   )
 
-  var offset: Size = 0
-  _ = read_next_game("[White \"A\"]\n2-0\n\n{rest}", edit offset) catch found {
-    expect found == Problem { reason: :syntax, line, column: 1, message }
-    return
-  }
-
-  panic("it was accepted")
+  expect read_until_refused("[White \"A\"]\n2-0\n\n{rest}")
+    == Reading { games: [], problem: Problem { reason: :syntax, line, column: 1, message } }
 }
 
 test "a fault in a game's own last comment is reported before one in what follows" {

@@ -1,8 +1,9 @@
 // Damaged text is either read or refused, and a refusal points to the right line and column.
 
 import random
-import /draughts { read_game, read_next_game, write_game }
+import /draughts { read_game, write_game }
 import /src/board { Position }
+import /src/collection { read_all, read_until_refused }
 import /src/model
 import /src/problem { Problem, Reason }
 import /src/typist { Typist, Word, contents }
@@ -15,22 +16,18 @@ fn place(text: [u8], offset: Int) -> (Int, Int) {
 }
 
 // Reads every game, and returns the refusal if there is one. Each game before it has to read back.
-fn refusal(text: [u8]) -> Problem? {
-  var offset: Size = 0
-  loop {
-    start = offset
-    found = read_next_game(text, edit offset) catch problem {
-      expect offset == start and not problem.message.is_empty()
-      return problem
-    }
-
-    next = try found
-    expect offset > start
-    expect contents(read_game(write_game(next, :when_needed))) == contents(next)
+fn first_problem(text: [u8]) -> Problem? {
+  reading = read_until_refused(text)
+  for one in reading.games {
+    expect contents(read_game(write_game(one, :when_needed))) == contents(one)
   }
+
+  reading.problem
 }
 
-fn refused_at(text: [u8]) -> (Int, Int)? { refusal(text).map(found => (found.line, found.column)) }
+fn refused_at(text: [u8]) -> (Int, Int)? {
+  first_problem(text).map(found => (found.line, found.column))
+}
 
 fn typed_collection(seed: u64, count: Int) -> Typist {
   var typed = Typist { rng: random.new(seed) }
@@ -108,10 +105,11 @@ test "a score that's cut off inside a token is refused at that token" (seed: u64
 }
 
 test "a cut can leave another legal move" {
-  expect refusal(`[FEN "W:W25,K40,41:BK12,13,20,29,31,35,K37"] 40x` + each("18x4", "1")) is none
+  expect first_problem(`[FEN "W:W25,K40,41:BK12,13,20,29,31,35,K37"] 40x` + each("18x4", "1"))
+    is none
 
   setup = `[FEN "W:WK3,K15:BK4,9,16,21,23,27-29,31-33,K34,35,40,43,45,K49"] `
-  expect refusal(setup + each("3x25x39x48x26x8", "3x25x3")) is none
+  expect first_problem(setup + each("3x25x39x48x26x8", "3x25x3")) is none
 }
 
 // Cuts a clean score at each byte from the end of its Result tag to the end of its final result.
@@ -124,7 +122,7 @@ fn expect_each_cut_is_refused(score: Str) {
     expect games_before_refusal(concat([earlier, cut])) == 1
   }
 
-  expect refusal(earlier + score) is none
+  expect first_problem(earlier + score) is none
 }
 
 test "a clean score that's cut off after its finished Result tag is refused" (seed: u64) {
@@ -163,7 +161,7 @@ test "a stray token in a collection is refused where it stands" (seed: u64) {
   for index, word in typed.words {
     (intruder, reason) = intruders[index % intruders.size]
     text = concat([typed.text[..word.start], " ", intruder, " ", typed.text[word.start..]])
-    found = refusal(text) else panic("it was accepted")
+    found = first_problem(text) else panic("it was accepted")
     expect found.reason == reason and (found.line, found.column) == place(text, word.start + 1)
   }
 }
@@ -172,7 +170,7 @@ test "an illegal move in a collection is refused where it stands" (seed: u64) {
   typed = typed_collection(seed, 3)
   for word in typed.words.filter(is_move) {
     (before, after) = (typed.text[..word.start], typed.text[word.start + word.text.size..])
-    found = refusal("{before}28-29{after}") else panic("it was accepted")
+    found = first_problem("{before}28-29{after}") else panic("it was accepted")
     expect found.reason == :illegal_move
     expect (found.line, found.column) == place(typed.text, word.start)
   }
@@ -200,7 +198,7 @@ test "a move that lacks its last square is refused, whatever move number follows
       if half is "1-" | "1 -" and number == 1 { continue }
 
       (gap, dot) = (gaps[rng.below(gaps.size)], dots[rng.below(dots.size)])
-      found = refusal("{before}{half}{gap}{number}{dot}{after}") else panic("it was accepted")
+      found = first_problem("{before}{half}{gap}{number}{dot}{after}") else panic("it was accepted")
       expect found.reason == :syntax and (found.line, found.column) == place(typed.text, word.start)
     }
   }
@@ -236,12 +234,8 @@ test "a mark is accepted just where it follows a move, or one of its variations"
 
 // Returns how many games are read before one is refused, or none if none is.
 fn games_before_refusal(text: [u8]) -> Int? {
-  var offset: Size = 0, count = 0
-  loop {
-    found = read_next_game(text, edit offset) catch _ { return count }
-    if found is none { return none }
-    count += 1
-  }
+  reading = read_until_refused(text)
+  if reading.problem is none { none } else { reading.games.size }
 }
 
 test "a bad comment, tag or move costs its own game, and none before it" (seed: u64) {
@@ -297,7 +291,7 @@ test "a blank line is refused just if it's between two tags of a game, at the se
       expect refused_at(text) == place(text, tag.start + blank.size)
       expect games_before_refusal(text) == tag.games_before
     } else {
-      expect refusal(text) is none
+      expect first_problem(text) is none
     }
   }
 }
@@ -307,12 +301,7 @@ fn is_result(word: Word) -> Bool {
 }
 
 fn comment_count(text: [u8]) -> Int {
-  var offset: Size = 0, count = 0
-  while read_next_game(text, edit offset) is some(next) {
-    count += next.all_items().count(item => item is :comment(_))
-  }
-
-  count
+  read_all(text).sum(one => one.all_items().count(item => item is :comment(_)))
 }
 
 test "a ; is refused just if it would hide a number, a move or a result among the moves" (
@@ -370,12 +359,12 @@ test "a result between a game's tags and its moves refuses that game, and no oth
 
 fn expect_read_or_refused(text: [u8]) {
   _ = read_game(text) catch problem { expect problem.line >= 1 and problem.column >= 1 }
-  found = refusal(text) else return
+  found = first_problem(text) else return
   expect (found.line, found.column) <= place(text, text.size)
 
   // What stands before the text moves the refusal along by just that much.
   column = if found.line == 1 { found.column + 3 } else { found.column }
-  expect refusal(concat(["\n\r\n \u{a0}\t", text]))
+  expect first_problem(concat(["\n\r\n \u{a0}\t", text]))
     == Problem { ..found, line: found.line + 2, column }
 }
 

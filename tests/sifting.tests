@@ -50,7 +50,7 @@ fn expect_verdicts(parts: [Str], expected: [Str]) {
   }
 }
 
-fn refusal(entry: Entry) -> Problem? {
+fn problem_of(entry: Entry) -> Problem? {
   if entry.verdict is :set_aside(aside) { aside.problem } else { none }
 }
 
@@ -63,7 +63,7 @@ test "the good games are given, and each bad one is set aside with its refusal a
   ]
 
   expect_verdicts(parts, ["filed", "6:19 White=B Black=C", "filed", "12:10 White=E"])
-  expect sift(parts.join("")).filter_map(refusal).map(found => found.message)
+  expect sift(parts.join("")).filter_map(problem_of).map(found => found.message)
     == ["33-29 is illegal: White has to play 28x19", "this is move 1, not move 3"]
 }
 
@@ -107,7 +107,7 @@ test "a tag that isn't UTF-8 and a game that's cut off are both set aside" {
   ]
 
   expect verdicts(parts) == ["1:1", "4:1 Result=2-0 White=B"]
-  expect refusal(sift(parts[0] + parts[1])[1])?.message
+  expect problem_of(sift(parts[0] + parts[1])[1])?.message
     == "the text may be cut off: this game needs its final result"
 }
 
@@ -156,8 +156,11 @@ fn filed(entry: Entry) -> Game? {
 // The model reads each game as read_next_game does, so this compares with that too.
 fn expect_model_agrees(text: [u8]) -> List<Entry> {
   entries = sift(text)
-  expect entries.map(entry => Part { end: entry.end, game: filed(entry), refusal: refusal(entry) })
-    == sifting_model.parts(text)
+  expect entries.map(entry => Part {
+    end: entry.end,
+    game: filed(entry),
+    refusal: problem_of(entry),
+  }) == sifting_model.parts(text)
 
   entries
 }
@@ -197,7 +200,7 @@ test "a jumble of tokens and line ends is sifted as the model says" {
   for _ in 0..30_000 {
     var text = ""
     for _ in 0..=rng.below(20) { text.add(fragments[rng.below(fragments.size)]) }
-    if expect_model_agrees(text).count(entry => refusal(entry) is not none) > 1 { resumed += 1 }
+    if expect_model_agrees(text).count(entry => problem_of(entry) is not none) > 1 { resumed += 1 }
   }
 
   expect resumed > 3000

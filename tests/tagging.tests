@@ -19,7 +19,7 @@ fn tagged(typed: Str, name: Str, value: Str) -> Text {
 }
 
 // Returns the message of the refusal, which has to leave the game as it was.
-fn refusal(typed: Str, name: [u8], value: [u8]) -> Text? {
+fn bad_tag_message(typed: Str, name: [u8], value: [u8]) -> Text? {
   var changed = read_game(typed)
   changed.set_tag(name, value) catch bad {
     expect changed == read_game(typed) and changed.all_tags() == read_game(typed).all_tags()
@@ -47,19 +47,21 @@ test "a name is case-sensitive, and a value is given as it's meant" {
     == "[Site \"Dakar\"]\n" + `[site "Club \"Thiès\""]` + "\n\n1. 32-28 *\n"
   expect tagged(typed, "Site", "") == "[Site \"\"]\n\n1. 32-28 *\n"
   expect tagged(typed, "Site", `\"\`) == `[Site "\\\"\\"]` + "\n\n1. 32-28 *\n"
-  for name in ["fen", "result", "gametype"] { expect refusal("32-28 2-0", name, "0-2") is none }
+  for name in ["fen", "result", "gametype"] {
+    expect bad_tag_message("32-28 2-0", name, "0-2") is none
+  }
 }
 
 test "a name needs ASCII letters, digits or _, and nothing else" {
   message = "a tag's name needs one or more ASCII letters, digits or _, and nothing else"
   typed = "[White \"A\"]\n1. 32-28 *"
   for name in ["White Club", "", " White", "Thiès"] {
-    expect refusal(typed, name, "Diaraf") == message
+    expect bad_tag_message(typed, name, "Diaraf") == message
   }
 
   allowed = "ABCDEFGHIJKLMNOPQRSTUVWXYZabcdefghijklmnopqrstuvwxyz0123456789_"
   for code in 0..256 {
-    expect (refusal(typed, [u8(code)], "Diaraf") is none) == allowed.bytes.has(u8(code))
+    expect (bad_tag_message(typed, [u8(code)], "Diaraf") is none) == allowed.bytes.has(u8(code))
   }
 }
 
@@ -67,24 +69,25 @@ test "a value that no score could hold is refused" {
   typed = `[Site "Dakar"] 32-28 *`
   name = each("Site", "Event")
   for value in ["a\nb", "a\r", "\r\n"] {
-    expect refusal(typed, name, value) == "a tag's value can't hold a line break"
+    expect bad_tag_message(typed, name, value) == "a tag's value can't hold a line break"
   }
 
-  expect refusal(typed, name, concat(["Thi", [0xe8], "s"])) == "this tag isn't in UTF-8"
+  expect bad_tag_message(typed, name, concat(["Thi", [0xe8], "s"])) == "this tag isn't in UTF-8"
 }
 
 test "a GameType has to be 20" {
   typed = each("", `[GameType "20"] `) + "32-28 *"
   expect tagged(typed, "GameType", "20,W") == "[GameType \"20,W\"]\n\n1. 32-28 *\n"
   for value in ["21", "200", ""] {
-    expect refusal(typed, "GameType", value)
+    expect bad_tag_message(typed, "GameType", value)
       == "only international draughts, GameType 20, can be read"
   }
 }
 
 test "a FEN has to be a possible position" {
   typed = each("32-28 *", `[FEN "W:W32:B19"] 32-28 *`, `[FEN "W:W32:B19"] *`)
-  expect refusal(typed, "FEN", each("", "W:W28:B28")) == "this FEN isn't a possible position"
+  expect bad_tag_message(typed, "FEN", each("", "W:W28:B28"))
+    == "this FEN isn't a possible position"
 }
 
 test "a FEN may spell out the position that the moves were played from" {
@@ -95,7 +98,7 @@ test "a FEN may spell out the position that the moves were played from" {
 
 test "a FEN can't put the moves in another position, even one where they're legal" {
   typed = each("", `[FEN "W:W32:B19"] `) + "32-28 *"
-  expect refusal(typed, "FEN", each("W:W31:B19", "W:W32:B20", "W:WK32:B19", "B:W32:B19"))
+  expect bad_tag_message(typed, "FEN", each("W:W31:B19", "W:W32:B20", "W:WK32:B19", "B:W32:B19"))
     == "this game's moves were played from another position"
 }
 
@@ -115,7 +118,7 @@ test "a Result finishes a game, and is written in draughts points" {
 test "a finished game keeps its result, whatever Result it's given" {
   typed = each("32-28 2-0", `[Result "2-0"] 32-28 2-0`, `[Result "2-0"] 32-28 *`)
   for value in ["0-2", "1/2-1/2", "0-0", "*"] {
-    expect refusal(typed, "Result", value) == "this game's result is 2-0"
+    expect bad_tag_message(typed, "Result", value) == "this game's result is 2-0"
   }
 
   for (value, kept) in [("1-0", "2-0"), ("4-6", "4-6"), ("", "")] {
@@ -125,7 +128,7 @@ test "a finished game keeps its result, whatever Result it's given" {
 
 test "a Result with more text counts as the result that it begins with, and is kept as typed" {
   won = "[Result \"2-0\"]\n1. 32-28 2-0"
-  expect refusal(won, "Result", "0-2 forfait") == "this game's result is 2-0"
+  expect bad_tag_message(won, "Result", "0-2 forfait") == "this game's result is 2-0"
   expect tagged(won, "Result", "1-0 au temps") == "[Result \"1-0 au temps\"]\n\n1. 32-28 2-0\n"
   expect tagged("1. 32-28 *", "Result", "0-2 forfait")
     == "[Result \"0-2 forfait\"]\n\n1. 32-28 0-2\n"
@@ -133,7 +136,7 @@ test "a Result with more text counts as the result that it begins with, and is k
 
 test "a result that came from a tag with more text is kept, and dots alone aren't more text" {
   typed = "[Result \"1-0 au temps\"]\n1. 32-28 *"
-  expect refusal(typed, "Result", each("0-2", "*")) == "this game's result is 2-0"
+  expect bad_tag_message(typed, "Result", each("0-2", "*")) == "this game's result is 2-0"
   expect tagged(typed, "Result", "1-0 ...") == "[Result \"2-0\"]\n\n1. 32-28 2-0\n"
 }
 
@@ -212,7 +215,9 @@ test "tags that are set in turn agree with a plain model, and the score reads ba
 }
 
 test "any value on one line is kept, and any other is refused" (value: Text) {
-  if value.has('\n') or value.has('\r') { expect refusal("32-28", "Event", value) is not none }
+  if value.has('\n') or value.has('\r') {
+    expect bad_tag_message("32-28", "Event", value) is not none
+  }
 
   line = value.replace("\n", "").replace("\r", "")
   expect read_game(tagged("32-28", "Event", line)).tag("Event") == line
