@@ -44,6 +44,16 @@ pub data Typist {
   games_before: Int = 0,
 }
 
+// Returns the text with something else in a word's place.
+pub fn Typist.replacing(self, word: Word, other: [u8]) -> List<u8> {
+  concat([@text[..word.start], other, @text[word.start + word.text.size..]])
+}
+
+// Returns the text with something more just before a word.
+pub fn Typist.inserting_before(self, word: Word, extra: [u8]) -> List<u8> {
+  @replacing(word, concat([extra, word.text]))
+}
+
 fn Typist.pick(edit self, choices: [Str]) -> Text { choices[@rng.below(choices.size)] }
 
 fn Typist.type_token(edit self, token: Str) {

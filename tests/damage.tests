@@ -160,7 +160,7 @@ test "a stray token in a collection is refused where it stands" (seed: u64) {
   typed = typed_collection(seed, 3)
   for index, word in typed.words {
     (intruder, reason) = intruders[index % intruders.size]
-    text = concat([typed.text[..word.start], " ", intruder, " ", typed.text[word.start..]])
+    text = typed.inserting_before(word, concat([" ", intruder, " "]))
     found = first_problem(text) else panic("it was accepted")
     expect found.reason == reason and (found.line, found.column) == place(text, word.start + 1)
   }
@@ -169,8 +169,7 @@ test "a stray token in a collection is refused where it stands" (seed: u64) {
 test "an illegal move in a collection is refused where it stands" (seed: u64) {
   typed = typed_collection(seed, 3)
   for word in typed.words.filter(is_move) {
-    (before, after) = (typed.text[..word.start], typed.text[word.start + word.text.size..])
-    found = first_problem("{before}28-29{after}") else panic("it was accepted")
+    found = first_problem(typed.replacing(word, "28-29")) else panic("it was accepted")
     expect found.reason == :illegal_move
     expect (found.line, found.column) == place(typed.text, word.start)
   }
@@ -191,14 +190,14 @@ test "a move that lacks its last square is refused, whatever move number follows
   typed = typed_collection(seed, 2)
   var rng = random.new(seed)
   for word in typed.words.filter(is_move) {
-    (before, after) = (typed.text[..word.start], typed.text[word.start + word.text.size..])
     (half, missing) = cut_last_square(word)
     for number in [missing, 1 + rng.below(70)] {
       // That would be a draw.
       if half is "1-" | "1 -" and number == 1 { continue }
 
       (gap, dot) = (gaps[rng.below(gaps.size)], dots[rng.below(dots.size)])
-      found = first_problem("{before}{half}{gap}{number}{dot}{after}") else panic("it was accepted")
+      found = first_problem(typed.replacing(word, "{half}{gap}{number}{dot}"))
+        else panic("it was accepted")
       expect found.reason == :syntax and (found.line, found.column) == place(typed.text, word.start)
     }
   }
@@ -208,10 +207,9 @@ test "a last square that has just blanks before it, or just a dot after it, is r
   typed = typed_collection(seed, 1)
   whole = read_game(typed.text)
   for index, word in typed.words.filter(is_move) {
-    (before, after) = (typed.text[..word.start], typed.text[word.start + word.text.size..])
     (half, last) = cut_last_square(word)
-    expect read_game("{before}{half}{gaps[index % gaps.size]}{last}{after}") == whole
-    expect read_game("{before}{half}{last}{dots[index % dots.size]}{after}") == whole
+    expect read_game(typed.replacing(word, "{half}{gaps[index % gaps.size]}{last}")) == whole
+    expect read_game(typed.replacing(word, "{half}{last}{dots[index % dots.size]}")) == whole
   }
 }
 
@@ -222,7 +220,7 @@ fn is_mark(word: Word) -> Bool { word.text[0] is '!' | '?' | '$' or word.text ==
 test "a mark is accepted just where it follows a move, or one of its variations" (seed: u64) {
   typed = typed_collection(seed, 1)
   for index, word in typed.words {
-    text = "{typed.text[..word.start]} $99 {typed.text[word.start..]}"
+    text = typed.inserting_before(word, " $99 ")
     judged = typed.words[..index].last_where(it => not is_comment(it) and not is_mark(it))
     if judged is some(earlier) and (is_move(earlier) or earlier.text == ")") {
       expect read_game(text).all_items().has(:mark("$99"))
@@ -241,7 +239,6 @@ fn games_before_refusal(text: [u8]) -> Int? {
 test "a bad comment, tag or move costs its own game, and none before it" (seed: u64) {
   typed = typed_collection(seed, 3)
   for word in typed.words {
-    (before, after) = (typed.text[..word.start], typed.text[word.start + word.text.size..])
     spoiled: List<u8> = if is_comment(word) or is_tag(word) {
       concat([word.text[..1], [0xe8], word.text[1..]])
     } else if is_move(word) {
@@ -250,7 +247,7 @@ test "a bad comment, tag or move costs its own game, and none before it" (seed: 
       continue
     }
 
-    expect games_before_refusal(concat([before, spoiled, after])) == word.games_before
+    expect games_before_refusal(typed.replacing(word, spoiled)) == word.games_before
   }
 }
 
@@ -259,11 +256,9 @@ test "a comment that runs on to a \{ is refused at its own, and costs no earlier
 
   // The last game is only there to be swallowed.
   for word in typed.words.filter(it => it.text.starts_with("\{") and it.games_before < 3) {
-    end = word.start + word.text.size
-    rest = typed.text[end..] + "\{fin}"
-    if rest.bytes.first_where(byte => byte is '{' | '}') == '}' { continue }
+    text = concat([typed.replacing(word, word.text.trim_suffix("}")), "\{fin}"])
+    if text[word.start + 1..].first_where(byte => byte is '{' | '}') == '}' { continue }
 
-    text = typed.text[..end - 1] + rest
     expect refused_at(text) == place(text, word.start)
     expect games_before_refusal(text) == word.games_before
   }
@@ -284,7 +279,7 @@ test "a blank line is refused just if it's between two tags of a game, at the se
   typed = typed_collection(seed, 3)
   for index, word in typed.words {
     blank = blank_lines[index % blank_lines.size]
-    text = typed.text[..word.start] + blank + typed.text[word.start..]
+    text = typed.inserting_before(word, blank)
     earlier = typed.words[..index].last_where(is_tag)?.games_before
     later = typed.words[index..].first_where(is_tag)
     if later is some(tag) and tag.games_before == earlier {
@@ -310,7 +305,6 @@ test "a ; is refused just if it would hide a number, a move or a result among th
   typed = typed_collection(seed, 2)
   var rng = random.new(seed)
   for index, word in typed.words {
-    (before, after) = (typed.text[..word.start], typed.text[word.start..])
     latest = typed.words[..index].last_where(it => is_tag(it) or is_move(it) or is_result(it))
     is_among_moves = latest is some(earlier) and is_move(earlier)
     is_numeric = word.text[0].is_digit() or word.text.starts_with("½")
@@ -320,13 +314,15 @@ test "a ; is refused just if it would hide a number, a move or a result among th
     hidden = gap + word.text.replace("\r", "").replace("\n", "")
     var harmless: List<Text> = ["%{hidden}", ";a{hidden}", ";{gap}"]
     if is_among_moves and is_numeric {
-      expect refused_at("{before};{hidden}\n{after}") == place(typed.text, word.start)
+      expect refused_at(typed.inserting_before(word, ";{hidden}\n"))
+        == place(typed.text, word.start)
     } else {
       harmless.push(";{hidden}")
     }
 
     for comment in harmless {
-      expect comment_count("{before}{comment}\n{after}") == typed.words.count(is_comment) + 1
+      expect comment_count(typed.inserting_before(word, "{comment}\n"))
+        == typed.words.count(is_comment) + 1
     }
   }
 }
@@ -337,8 +333,7 @@ test "a game isn't cut short at a move that's mistyped as a result" (seed: u64) 
     rest = typed.words[index + 1..].filter(it => it.games_before == word.games_before)
     if not is_move(word) or rest.all(is_comment) { continue }
 
-    (before, after) = (typed.text[..word.start], typed.text[word.start + word.text.size..])
-    expect games_before_refusal("{before}1-1{after}") == word.games_before
+    expect games_before_refusal(typed.replacing(word, "1-1")) == word.games_before
   }
 }
 
@@ -350,7 +345,7 @@ test "a result between a game's tags and its moves refuses that game, and no oth
     if not is_tag(tag) or is_tag(next) or is_result(next) { continue }
 
     for result in [" 2-0 ", " *\n", "\n½-½\n\n", " 0-0 \{a}\n;b\n\n\{c}\n"] {
-      text = typed.text[..word.start] + result + typed.text[word.start..]
+      text = typed.inserting_before(word, result)
       expect refused_at(text) == place(text, next.start + result.size)
       expect games_before_refusal(text) == word.games_before
     }
