@@ -1,7 +1,5 @@
 """Runs very large scores through the archive program, whose path is the argument."""
-import subprocess
-import sys
-import tempfile
+from harness import output_of, run_tests
 
 KINGS = '[FEN "W:WK50:BK5"]\n'
 
@@ -27,23 +25,20 @@ CASES = [
 ]
 
 
-def run(command, score, *args):
-    with tempfile.NamedTemporaryFile() as file:
-        file.write(score)
-        file.flush()
-        return subprocess.check_output([sys.argv[1], command, file.name, *args], timeout=120)
+def test_large_scores():
+    for name, text, move_count in CASES:
+        typed = text.encode()
+        positions = output_of("positions", typed)
+        assert positions.count(b"\n") == move_count, name
+        scores = {command: output_of(command, typed) for command in ["clean", "expand"]}
+        for score in scores.values():
+            assert output_of("positions", score) == positions, name
+
+        # Each game gains one line, and a blank one too if it had no tags.
+        tagged = output_of("tag", typed, "Event", "Dakar")
+        line = b'[Event "Dakar"]\n'
+        assert tagged.count(line) == output_of("players", typed).count(b"\n"), name
+        assert tagged.replace(line, b"").lstrip(b"\n") == scores["clean"], name
 
 
-for name, text, move_count in CASES:
-    typed = text.encode()
-    positions = run("positions", typed)
-    assert positions.count(b"\n") == move_count, name
-    scores = {command: run(command, typed) for command in ["clean", "expand"]}
-    for score in scores.values():
-        assert run("positions", score) == positions, name
-
-    # Each game gains one line, and a blank one too if it had no tags.
-    tagged = run("tag", typed, "Event", "Dakar")
-    line = b'[Event "Dakar"]\n'
-    assert tagged.count(line) == run("players", typed).count(b"\n"), name
-    assert tagged.replace(line, b"").lstrip(b"\n") == scores["clean"], name
+run_tests(globals())

@@ -1,13 +1,8 @@
 """Tests the command `sift` of the archive program, whose path is the argument."""
 import os
 import resource
-import subprocess
-import sys
-import tempfile
-from pathlib import Path
 
-ARCHIVE = os.path.abspath(sys.argv[1])
-FILE, ASIDE = Path("t"), Path("aside")
+from harness import ASIDE, FILE, output_of, run, run_tests, sift
 
 A = b'[White "A"]\n1. 32-28 2-0\n\n'
 B = b'[White "B"]\n[Black "C"]\n1. 32-28 19-23 2. 33-29 0-2\n\n'
@@ -16,24 +11,8 @@ E = b'[White "E"]\n1. 31-27 3. 19-23 *\n'
 B_REPORT = b"t:6:19: game 2 (B - C): 33-29 is illegal: White has to play 28x19\n"
 
 
-def run(*args, **options):
-    """Returns the exit code, and what was printed on each stream."""
-    options = {"stdout": subprocess.PIPE, "stderr": subprocess.PIPE, **options}
-    done = subprocess.run([ARCHIVE, *args], timeout=120, **options)
-    return done.returncode, done.stdout, done.stderr
-
-
-def sift(text, **options):
-    FILE.write_bytes(text)
-    ASIDE.unlink(missing_ok=True)
-    return run("sift", FILE, ASIDE, **options)
-
-
 def clean(text):
-    Path("good").write_bytes(text)
-    code, games, _ = run("clean", "good")
-    assert code == 0
-    return games
+    return output_of("clean", text)
 
 
 def test_good_and_bad_games():
@@ -129,8 +108,4 @@ def test_streams_that_are_closed():
         assert not ASIDE.exists()
 
 
-for name, test in list(globals().items()):
-    if name.startswith("test_"):
-        with tempfile.TemporaryDirectory() as folder:
-            os.chdir(folder)
-            test()
+run_tests(globals())

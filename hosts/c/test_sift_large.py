@@ -3,10 +3,7 @@
 Each takes about a second at most. It would take minutes if each refusal cost a pass over the text
 before it or after it.
 """
-import subprocess
-import sys
-import tempfile
-from pathlib import Path
+from harness import ASIDE, run_tests, sift
 
 N = 100_000
 TAG = '[White "A"]\n'
@@ -35,16 +32,17 @@ CASES = [
     ("deep variations", [], "32-28" + "(31-27" * N, 1, "1:600000"),
 ]
 
-for name, games, bad, count, place in CASES:
-    with tempfile.TemporaryDirectory() as folder:
-        Path(folder, "t").write_bytes(("".join(games) + bad).encode())
-        done = subprocess.run(
-            [sys.argv[1], "sift", "t", "aside"], cwd=folder, capture_output=True, timeout=20
-        )
 
-        *reports, counts = done.stderr.decode().splitlines()
-        assert done.returncode == 1 and counts == f"{len(games)} filed, {count} set aside", name
+def test_large_collections():
+    for name, games, bad, count, place in CASES:
+        code, filed, errors = sift(("".join(games) + bad).encode(), timeout=20)
+
+        *reports, counts = errors.decode().splitlines()
+        assert code == 1 and counts == f"{len(games)} filed, {count} set aside", name
         assert len(reports) == count, name
         assert reports[-1].startswith(f"t:{place}: game {len(games) + count} ("), name
-        assert done.stdout.count(b"1. 32-28 *\n") == len(games), name
-        assert Path(folder, "aside").read_bytes() == bad.encode(), name
+        assert filed.count(b"1. 32-28 *\n") == len(games), name
+        assert ASIDE.read_bytes() == bad.encode(), name
+
+
+run_tests(globals())

@@ -1,21 +1,15 @@
 """Tests the command `tag` of the archive program, whose path is the argument."""
 import os
-import subprocess
-import sys
-import tempfile
-from pathlib import Path
 
-ARCHIVE = os.path.abspath(sys.argv[1])
-FILE = Path("t")
+from harness import FILE, run, run_tests
 
 
-def tag(text, name, value, stdout=subprocess.PIPE):
+def tag(text, name, value, **options):
     """Returns the exit code, and what was printed on each stream. The file mustn't change."""
     FILE.write_bytes(text.encode())
-    command = [ARCHIVE, "tag", FILE, name, value]
-    done = subprocess.run(command, stdout=stdout, stderr=subprocess.PIPE, timeout=120)
+    code, games, errors = run("tag", FILE, name, value, **options)
     assert FILE.read_bytes() == text.encode()
-    return done.returncode, (done.stdout or b"").decode(), done.stderr.decode()
+    return code, (games or b"").decode(), errors.decode()
 
 
 def test_a_tag_is_added():
@@ -78,8 +72,4 @@ def test_a_write_that_fails():
         assert tag("1. 32-28 *", "Round", "3", stdout=read_only) == (1, "", message)
 
 
-for name, test in list(globals().items()):
-    if name.startswith("test_"):
-        with tempfile.TemporaryDirectory() as folder:
-            os.chdir(folder)
-            test()
+run_tests(globals())
