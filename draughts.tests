@@ -1,12 +1,11 @@
 // Whole scores, typed at random from the model's moves, and then read, written and read again.
 
 import random
-import ./src/board
 import ./src/collection { read_all }
 import ./src/game { Item }
 import ./src/outcome { Outcome }
 import ./src/samples
-import ./src/typist { Typist, contents }
+import ./src/typist { Gap, Typist, contents }
 
 fn expect_round_trip(typed: Typist) {
   first = read_game(typed.text)
@@ -95,14 +94,6 @@ table Points | white: Str | black: Str | outcome: Outcome {
   chess_loss | "0"        | "1"        | :black_won
   chess_draw | "1/2"      | "1/2"      | :drawn
   half_signs | "½"        | "½"        | :drawn
-}
-
-table Gap  | text: Str {
-  closed   | ""
-  space    | " "
-  tabs     | "\t\t"
-  no_break | "\u{a0}"
-  narrow   | "\u{202f}"
 }
 
 data TypedResult { points: Points, has_long_dash: Bool, gaps: [Gap; 4] }

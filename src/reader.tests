@@ -1,8 +1,6 @@
-import ./board
+import /draughts { write_game }
 import ./collection { Reading, read_all, read_until_refused }
 import ./fen
-import ./moves { Move }
-import ./writer { write_game }
 
 test "the moves are replayed, and a short capture gets its route" {
   replayed = read_game("1. 33-28 18-23 2. 31-27 23-29 3. 34x23 17-22 4. 27x18 13x33")

@@ -35,6 +35,28 @@ pub fn contents(replayed: Game) -> Contents {
 // A token, the offset where it was typed, and how many games come before its own.
 pub data Word { start: Size, text: Text, games_before: Int }
 
+// Returns the numbers between a move's dashes or crosses, or nothing if it has anything else.
+pub fn squares_in(token: [u8]) -> List<Int> {
+  parts = token.replace(" ", "").replace("×", "x").lower_ascii().replace("-", "x").split('x').list()
+  squares = parts.filter_map(part => part.to_int())
+  if squares.size == parts.size { squares } else { [] }
+}
+
+pub fn is_move(word: Word) -> Bool {
+  squares = squares_in(word.text)
+  squares.size > 1 and not squares.has(0) and word.text != "1-1"
+}
+
+pub fn is_result(word: Word) -> Bool {
+  word.text is "*" | "1/2-1/2" | "½-½" or (squares_in(word.text).size > 1 and not is_move(word))
+}
+
+pub fn is_tag(word: Word) -> Bool { word.text.starts_with("[") }
+
+pub fn is_comment(word: Word) -> Bool { word.text[0] is '{' | ';' }
+
+pub fn is_mark(word: Word) -> Bool { word.text[0] is '!' | '?' | '$' or word.text == "(!)" }
+
 // `game` is the one that's being typed.
 pub data Typist {
   rng: random.Rng,
@@ -42,6 +64,12 @@ pub data Typist {
   words: List<Word> = [],
   game: Contents = Contents {},
   games_before: Int = 0,
+}
+
+pub fn typed_collection(seed: u64, count: Int) -> Typist {
+  var typed = Typist { rng: random.new(seed) }
+  _ = typed.type_collection(count)
+  typed
 }
 
 // Returns the text with something else in a word's place.
@@ -207,4 +235,13 @@ fn Typist.type_comments(edit self, chance: F64) {
 
     @game.items.push(:comment(comment))
   }
+}
+
+// What may be typed where blanks are optional, for a test to draw from.
+pub table Gap | text: Str {
+  closed      | ""
+  space       | " "
+  tabs        | "\t\t"
+  no_break    | "\u{a0}"
+  narrow      | "\u{202f}"
 }

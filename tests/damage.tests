@@ -3,49 +3,13 @@
 import random
 import /draughts { read_game, write_game }
 import /src/board { Position }
-import /src/collection { read_all, read_until_refused }
+import /src/collection { first_problem, games_before_refusal, place, read_all, refused_at }
 import /src/model
 import /src/problem { Problem, Reason }
-import /src/typist { Typist, Word, contents }
+import /src/typist {
+  Word, is_comment, is_mark, is_move, is_result, is_tag, squares_in, typed_collection,
+}
 import /src/writer { Routes }
-
-// Returns the line and column of an offset, as an editor would show them.
-fn place(text: [u8], offset: Int) -> (Int, Int) {
-  lines = text[..offset].utf8_lossy().replace("\r\n", "\n").replace("\r", "\n").split('\n').list()
-  (lines.size, lines[lines.size - 1].char_count() + 1)
-}
-
-// Reads every game, and returns the refusal if there is one. Each game before it has to read back.
-fn first_problem(text: [u8]) -> Problem? {
-  reading = read_until_refused(text)
-  for one in reading.games {
-    expect contents(read_game(write_game(one, :when_needed))) == contents(one)
-  }
-
-  reading.problem
-}
-
-fn refused_at(text: [u8]) -> (Int, Int)? {
-  first_problem(text).map(found => (found.line, found.column))
-}
-
-fn typed_collection(seed: u64, count: Int) -> Typist {
-  var typed = Typist { rng: random.new(seed) }
-  _ = typed.type_collection(count)
-  typed
-}
-
-// Returns the numbers between a move's dashes or crosses, or nothing if it has anything else.
-fn squares_in(token: [u8]) -> List<Int> {
-  parts = token.replace(" ", "").replace("×", "x").lower_ascii().replace("-", "x").split('x').list()
-  squares = parts.filter_map(part => part.to_int())
-  if squares.size == parts.size { squares } else { [] }
-}
-
-fn is_move(word: Word) -> Bool {
-  squares = squares_in(word.text)
-  squares.size > 1 and not squares.has(0) and word.text != "1-1"
-}
 
 // Returns where a game that stops after these words is refused, or none if it's a game as it is.
 fn place_of_unfinished(text: [u8], words: [Word]) -> (Int, Int)? {
@@ -213,10 +177,6 @@ test "a last square that has just blanks before it, or just a dot after it, is r
   }
 }
 
-fn is_comment(word: Word) -> Bool { word.text[0] is '{' | ';' }
-
-fn is_mark(word: Word) -> Bool { word.text[0] is '!' | '?' | '$' or word.text == "(!)" }
-
 test "a mark is accepted just where it follows a move, or one of its variations" (seed: u64) {
   typed = typed_collection(seed, 1)
   for index, word in typed.words {
@@ -228,12 +188,6 @@ test "a mark is accepted just where it follows a move, or one of its variations"
       expect refused_at(text) == place(text, word.start + 1)
     }
   }
-}
-
-// Returns how many games are read before one is refused, or none if none is.
-fn games_before_refusal(text: [u8]) -> Int? {
-  reading = read_until_refused(text)
-  if reading.problem is none { none } else { reading.games.size }
 }
 
 test "a bad comment, tag or move costs its own game, and none before it" (seed: u64) {
@@ -264,8 +218,6 @@ test "a comment that runs on to a \{ is refused at its own, and costs no earlier
   }
 }
 
-fn is_tag(word: Word) -> Bool { word.text.starts_with("[") }
-
 const blank_lines: List<Text> = [
   "\n\n",
   "\r\n\r\n",
@@ -289,10 +241,6 @@ test "a blank line is refused just if it's between two tags of a game, at the se
       expect first_problem(text) is none
     }
   }
-}
-
-fn is_result(word: Word) -> Bool {
-  word.text is "*" | "1/2-1/2" | "½-½" or (squares_in(word.text).size > 1 and not is_move(word))
 }
 
 fn comment_count(text: [u8]) -> Int {
