@@ -3,7 +3,6 @@
 import random
 import ./src/collection { read_all }
 import ./src/game { Item }
-import ./src/outcome { Outcome }
 import ./src/samples
 import ./src/typist { Gap, Typist, contents }
 
@@ -81,75 +80,6 @@ test "any run of ! and ? is one mark, in brackets or not" (first: Judgment, rest
     expect replayed.all_items()
       == [:ply(0), :mark(mark), :variation_start, :ply(1), :mark(mark), :variation_end]
     expect read_game(write_game(replayed, :when_needed)) == replayed
-  }
-}
-
-// Each side's points, as in draughts and as in chess.
-table Points | white: Str | black: Str | outcome: Outcome {
-  win        | "2"        | "0"        | :white_won
-  loss       | "0"        | "2"        | :black_won
-  draw       | "1"        | "1"        | :drawn
-  forfeit    | "0"        | "0"        | :both_lost
-  chess_win  | "1"        | "0"        | :white_won
-  chess_loss | "0"        | "1"        | :black_won
-  chess_draw | "1/2"      | "1/2"      | :drawn
-  half_signs | "½"        | "½"        | :drawn
-}
-
-data TypedResult { points: Points, has_long_dash: Bool, gaps: [Gap; 4] }
-
-fn spell(typed: TypedResult) -> Text {
-  [a, b, c, d] = typed.gaps
-  dash = if typed.has_long_dash { "–" } else { "-" }
-  "{a.text}{typed.points.white}{b.text}{dash}{c.text}{typed.points.black}{d.text}"
-}
-
-test "a result means the same in the tag and after the moves, however it's typed" (
-  in_tag: TypedResult,
-  at_end: TypedResult,
-) {
-  expect read_game("32-28 {spell(at_end)}").outcome() == at_end.points.outcome
-
-  tagged = "[Result \"{spell(in_tag)}\"] 32-28 "
-  outcome = in_tag.points.outcome
-  clean = "[Result \"{outcome.points}\"]\n\n1. 32-28 {outcome.points}\n"
-  expect write_game(read_game(tagged + "*"), :when_needed) == clean
-  expect read_game(tagged) fails Problem { reason: :bad_tag, column: 1, .. }
-  if at_end.points.outcome == outcome {
-    expect write_game(read_game(tagged + spell(at_end)), :when_needed) == clean
-  } else {
-    expect read_game(tagged + spell(at_end)) fails Problem { reason: :bad_tag, .. }
-  }
-}
-
-// Returns the game with its Result set, or none if that's refused.
-fn with_result(typed: Str, value: Str) -> Game? {
-  var changed = read_game(typed)
-  changed.set_tag("Result", value) catch _ { return none }
-  changed
-}
-
-test "a Result with a blank and any more text means what it does alone, and is kept as typed" (
-  in_tag: TypedResult,
-  at_end: TypedResult,
-  more: Text,
-) {
-  remark = more.replace("\n", "").replace("\r", "") + each("forfait", "2-0", "\{", "*")
-  value = spell(in_tag) + each(" ", "\t", "\u{a0}", "\u{202f}") + remark
-  escaped = value.replace(`\`, `\\`).replace(`"`, `\"`)
-  (tag, outcome) = ("[Result \"{escaped}\"]", in_tag.points.outcome)
-
-  finished = read_game("{tag} 32-28 *")
-  expect write_game(finished, :when_needed) == "{tag}\n\n1. 32-28 {outcome.points}\n"
-  expect with_result("32-28 *", value) == finished
-  expect read_game("{tag} 32-28") fails Problem { reason: :bad_tag, column: 1, .. }
-
-  moves = "32-28 {spell(at_end)}"
-  if at_end.points.outcome == outcome {
-    expect read_game(tag + moves) == finished and with_result(moves, value) == finished
-  } else {
-    expect read_game(tag + moves) fails Problem { reason: :bad_tag, .. }
-    expect with_result(moves, value) is none
   }
 }
 

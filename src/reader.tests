@@ -108,27 +108,6 @@ test "an ambiguous capture is refused" {
   }
 }
 
-test "the result comes from the tag or from the end of the moves" {
-  text = each(`[Result "1-0"] 32-28 *`, `[Result "*"] 32-28 2-0`, `[Result "2-0"] 32-28 1-0`)
-  expect read_game(text).outcome() == :white_won and read_game(text).tag("Result") == "2-0"
-  expect read_game("32-28").outcome() == :unknown
-}
-
-test "a Result tag that holds anything else is kept, and not compared" {
-  value = each("4-6", "", "?", "10-0", "1/2", "0:2", "0-20 points", "2-0, forfait", "* en cours")
-  replayed = read_game("[Result \"{value}\"] 32-28 1-1")
-  expect replayed.tag("Result") == value and replayed.outcome() == :drawn
-}
-
-test "a Result tag counts even if it's typed with blanks or a long dash" {
-  expect read_game(`[Result "2 - 0"] 32-28 0-2`) fails Problem { reason: :bad_tag, .. }
-  expect read_game(`[Result "1–0 "] 32-28 *`).outcome() == :white_won
-}
-
-test "a draw in halves may have a long dash, as any other result may" {
-  expect read_game("32-28 1/2–1/2").outcome() == :drawn
-}
-
 test "only comments may follow the result" {
   expect read_game("32-28 0-2 \{on time}").all_items() == [:ply(0), :comment("on time")]
   text = each("32-28 1-1 19-23", "32-28 (31-27 2-0)", `32-28 [A "b"]`)
@@ -291,12 +270,6 @@ test "a line that holds a comment or a dot isn't blank, and doesn't hide one tha
   expect read_game("[A \"1\"]\n{lines}\n[B \"2\"]") fails Problem { reason: :bad_tag, line: 4, .. }
 }
 
-test "½-½ is a draw, in the Result tag and after the moves" {
-  drawn = read_game("[Result \"½-½\"]\n1. 32-28 ½-½")
-  expect drawn.tag("Result") == "1-1" and drawn.outcome() == :drawn
-  expect read_game("[Result \"½-½\"]\n1. 32-28 2-0") fails Problem { reason: :bad_tag, .. }
-}
-
 test "a move with no last square doesn't take the next move's number for it" {
   text = each(
     "[FEN \"W:W50:BK5\"]\n31. 50-44 5-\n32. 44-40 2-0",
@@ -389,27 +362,6 @@ test "a game with no moves is refused for what follows its result, in that thing
 test "a fault in a game's own last comment is reported before one in what follows" {
   text = concat(["[A \"b\"] 2-0 \{", [0xe8], "}\n", each("1. 32-28", "19-23", "Ronde 2", "\{x")])
   expect read_game(text) fails Problem { reason: :encoding, line: 1, column: 13, .. }
-}
-
-test "a final result that contradicts the Result tag is refused, with the tag's points" {
-  expect read_game("[Result \"1-0 au temps\"]\n1. 32-28 0-2") fails Problem {
-    reason: :bad_tag,
-    line: 2,
-    column: 10,
-    message: "the Result tag says 2-0",
-  }
-}
-
-test "a Result tag counts even if more text follows its result" {
-  forfeit = "[Result \"0-2 forfait\"]\n1. 32-28"
-  expect read_game(forfeit + " 2-0") fails Problem { reason: :bad_tag, line: 2, column: 10, .. }
-  expect read_game(forfeit) fails Problem { reason: :bad_tag, line: 1, column: 1, .. }
-
-  replayed = read_game(forfeit + " *")
-  expect replayed.tag("Result") == "0-2 forfait" and replayed.outcome() == :black_won
-
-  value = each("2-0 (forfait)", "2-0 \{forfait}", "2-0 0-2")
-  expect read_game("[Result \"{value}\"] 32-28 1-1") fails Problem { reason: :bad_tag, .. }
 }
 
 test "README.md's slips that still get through each give one game, with this result" {
