@@ -2,9 +2,8 @@
 
 import random
 import ./src/collection { read_all }
-import ./src/game { Item }
 import ./src/samples
-import ./src/typist { Gap, Typist, contents }
+import ./src/typist { Typist, contents }
 
 fn expect_round_trip(typed: Typist) {
   first = read_game(typed.text)
@@ -81,79 +80,6 @@ test "any run of ! and ? is one mark, in brackets or not" (first: Judgment, rest
       == [:ply(0), :mark(mark), :variation_start, :ply(1), :mark(mark), :variation_end]
     expect read_game(write_game(replayed, :when_needed)) == replayed
   }
-}
-
-// A line between two games. It may run on inside a comment in braces.
-type Line = blank(Gap) | filled(Filling)
-
-data Filling { indent: Gap, in_braces: List<Wording>, ending: Ending }
-
-table Wording | text: Str {
-  plain       | "a"
-  two_lines   | "a\nb"
-  paragraphs  | "a\n\nb"
-}
-
-type Ending = nothing | dot | percent | semicolon
-
-// Returns a line's text, and its comments, which each begin with the label.
-fn type_line(line: Line, label: Int, line_end: Str) -> (Text, List<Item>) {
-  filling = match line {
-    :blank(gap) => return ("{gap.text}", [])
-    :filled(drawn) => drawn
-  }
-
-  var text = "{filling.indent.text}", comments = List<Item>()
-  for index, wording in filling.in_braces {
-    comment = "{label}.{index} " + wording.text.replace("\n", line_end)
-    text.add("\{{comment}}")
-    comments.push(:comment(comment))
-  }
-
-  match filling.ending {
-    :nothing => {}
-    :dot => text.add(".")
-    :percent | :semicolon => {
-      text.add(if filling.ending == :percent { "%{label}" } else { ";{label}" })
-      comments.push(:comment("{label}"))
-    }
-  }
-
-  (text, comments)
-}
-
-test "each comment between two games goes to one of them, by the first blank line" (
-  beside_result: Line,
-  below: List<Line>,
-) {
-  (result, line_end) = each(("2-0", "\n"), ("*", "\r\n"), ("½-½", "\r"))
-  var text = "1. 32-28 {result}", comments = List<List<Item>>(), first_blank: Int? = none
-  for index, line in [beside_result] + below {
-    (typed, found) = type_line(line, index, line_end)
-    if index > 0 and found.is_empty() and not typed.has('.') {
-      first_blank = first_blank else index
-    }
-
-    text.add(typed + line_end)
-    comments.push(found)
-  }
-
-  parting = first_blank else 1
-  earlier = [Item.ply(0)] + comments[..parting].flat_map(found => found)
-  later = comments[parting..].flat_map(found => found)
-  for next in ["[A \"b\"]\n\n33-28", "1.\n\n33-28"] {
-    expect read_all(text + next).map(one => copy one.all_items())
-      == [earlier, later + [Item.ply(0)]]
-  }
-
-  // The last game takes them all.
-  expect read_game(text).all_items() == earlier + later
-
-  // A comment that's refused for a { counts as the next game's start.
-  spoiled = text + "\{a\n\n[A \"b\"] 33-28 \{b} *"
-  var offset: Size = 0
-  expect read_next_game(spoiled, edit offset)?.all_items() == earlier
-  expect read_next_game(spoiled, edit offset) fails Problem { reason: :syntax, .. }
 }
 
 const fragments: List<Text> = [

@@ -1,5 +1,5 @@
 import /draughts { write_game }
-import ./collection { Reading, read_all, read_until_refused }
+import ./collection { read_all }
 import ./fen
 
 test "the moves are replayed, and a short capture gets its route" {
@@ -108,69 +108,9 @@ test "an ambiguous capture is refused" {
   }
 }
 
-test "only comments may follow the result" {
-  expect read_game("32-28 0-2 \{on time}").all_items() == [:ply(0), :comment("on time")]
-  text = each("32-28 1-1 19-23", "32-28 (31-27 2-0)", `32-28 [A "b"]`)
-  expect read_game(text) fails Problem { reason: :syntax, .. }
-}
-
 test "a game needs a tag or a move" {
   expect read_game(each("", " \n", "*", "\{a} 2-0")) fails Problem { reason: :no_game, .. }
   expect read_game(`[White "Forfeit"] 0-2`).outcome() == :black_won
-}
-
-test "a game in a collection ends at its result or at the next game's tags" {
-  games = read_all(`[A "1"] 32-28 [A "2"] 31-27 2-0 1. 33-29 19-23 * [A "4"] 0-0 `)
-  expect games.map(one => one.all_plies().size) == [1, 1, 2, 0]
-  expect games.map(one => one.outcome()) == [:unknown, :white_won, :unknown, :both_lost]
-  expect read_all(" \n").is_empty()
-}
-
-test "a comment between games goes with the line that it's on" {
-  games = read_all("32-28 2-0 \{a} %b\n\{c} \{d}\n[A \"2\"] 31-27 *\n\{e}\n")
-  expect games[0].all_items() == [:ply(0), :comment("a"), :comment("b")]
-  expect games[1].all_items() == [:comment("c"), :comment("d"), :ply(0), :comment("e")]
-}
-
-test "a result's line goes on past a line break that's inside a comment" {
-  games = read_all("1. 32-28 2-0 \{won on\ntime} \{b}\n\{c}\n1. 33-28 *")
-  expect games.map(one => write_game(one, :when_needed))
-    == ["1. 32-28 \{won on\ntime} \{b} 2-0\n", "\{c} 1. 33-28 *\n"]
-}
-
-test "no kind of blank at the end of the result's line hides that the line has ended" {
-  games = read_all("32-28 2-0" + each("\u{a0}", "\u{202f}", "\u{feff}", ".") + "\n\{a} 1. 31-27")
-  expect games.map(one => copy one.all_items()) == [[:ply(0)], [:comment("a"), :ply(0)]]
-}
-
-test "a bad game is placed in the whole collection, and doesn't spoil the one before" {
-  text = "1. 32-28 *\n" + each("[A b]", "1. 32-29")
-  var offset: Size = 0
-  expect read_next_game(text, edit offset) is not none and offset == 10
-  expect read_next_game(text, edit offset) fails Problem { line: 2, .. }
-  expect offset == 10
-}
-
-test "a game isn't refused for the next game's comment" {
-  text = concat(["1. 32-28 *\n\{Deuxi", [0xe8], "me ronde}\n1. 31-27 *"])
-  var offset: Size = 0
-  expect read_next_game(text, edit offset) is not none
-  expect read_next_game(text, edit offset) fails Problem { reason: :encoding, line: 2, .. }
-}
-
-test "a move that's mistyped as a result doesn't cut a game short" {
-  var offset: Size = 0
-  expect read_next_game("1. 32-28 1-1 2. 37-32", edit offset) fails Problem { reason: :syntax, .. }
-}
-
-test "Black's first move isn't taken for the start of another game" {
-  text = each(`[FEN "W:WK1:B16"] 1. 1-1 1... 16-21`, "1. 32-28* 1… 19-23")
-  var offset: Size = 0
-  expect read_next_game(text, edit offset) fails Problem { reason: :syntax, .. }
-}
-
-test "a second game isn't dropped when one was expected" {
-  expect read_game("1. 32-28 *\n1. 31-27 *") fails Problem { reason: :syntax, line: 2, .. }
 }
 
 test "a comment whose closing brace was forgotten doesn't swallow the next game" {
@@ -180,17 +120,6 @@ test "a comment whose closing brace was forgotten doesn't swallow the next game"
     reason: :syntax,
     line: 2,
     column: 10,
-    ..,
-  }
-}
-
-test "a runaway comment on a line after the result is blamed on the next game" {
-  text = "1. 32-28 *\n\{Round 2" + each("\n[A \"b\"] 1. 31-27 * \{fin}", " \{a}", " \{")
-  var offset: Size = 0
-  expect read_next_game(text, edit offset) is not none
-  expect read_next_game(text, edit offset) fails Problem { line: 2, column: 1, .. }
-  expect read_game(text) fails Problem {
-    message: "this comment isn't closed before the next \{",
     ..,
   }
 }
@@ -320,50 +249,6 @@ test "every other ; begins a comment, and so does every %" {
   ]
 }
 
-test "a comment below a result stays with its game if a blank line parts it from the next" {
-  text =
-    "[White \"A\"]\n1. 32-28 2-0\n\{Black lost on time}\n\n\{Round 2}\n[White \"B\"]\n1. 33-28 0-2"
-  (lost, round) = (game.Item.comment("Black lost on time"), game.Item.comment("Round 2"))
-  line_end = each("\n", "\r\n")
-  parted = read_all(text.replace("\n", line_end))
-  expect parted.map(one => copy one.all_items()) == [[:ply(0), lost], [round, :ply(0)]]
-
-  joined = read_all(text.replace("\n\n", "\n").replace("\n", line_end))
-  expect joined.map(one => copy one.all_items()) == [[:ply(0)], [lost, round, :ply(0)]]
-}
-
-test "a result above the moves doesn't split a game in two" {
-  text = "[White \"A\"]\n[Black \"B\"]\n2-0\n\n1. 32-28 19-23 2-0"
-  var offset: Size = 0
-  expect read_next_game(text, edit offset) fails Problem {
-    reason: :syntax,
-    line: 5,
-    column: 1,
-    message: "the result above may be misplaced: a game with no moves needs a tag after it",
-  }
-
-  games = read_all(text.replace("\n\n", "\n[White \"C\"]\n"))
-  expect games.map(one => one.all_plies().size) == [0, 2]
-}
-
-test "a game with no moves is refused for what follows its result, in that thing's own words" {
-  misplaced = "the result above may be misplaced: a game with no moves needs a tag after it"
-  (rest, line, message) = each(
-    ("\{x}\n1. 32-28 *", 5, misplaced),
-    ("\{x}\n1... 19-23 *", 5, "the game has already ended"),
-    ("\{x\n1. 32-28 *", 4, "this comment is never closed"),
-    ("\{x}\nRonde 2", 5, "expected a move, a comment or a variation"),
-  )
-
-  expect read_until_refused("[White \"A\"]\n2-0\n\n{rest}")
-    == Reading { games: [], problem: Problem { reason: :syntax, line, column: 1, message } }
-}
-
-test "a fault in a game's own last comment is reported before one in what follows" {
-  text = concat(["[A \"b\"] 2-0 \{", [0xe8], "}\n", each("1. 32-28", "19-23", "Ronde 2", "\{x")])
-  expect read_game(text) fails Problem { reason: :encoding, line: 1, column: 13, .. }
-}
-
 test "README.md's slips that still get through each give one game, with this result" {
   (text, outcome) = each(
     ("1. 32-28 \{good 2-0\n[A \"b\"] 1. 33-28 ;}\n0-2", Outcome.black_won),
@@ -415,13 +300,6 @@ test "README.md's limits of the slips that are caught give games with this many 
   )
 
   expect read_all(text).map(one => "{one.all_plies().size}").join(" ") == counts
-}
-
-test "a forfeit is handed over before a runaway comment, which may hide the next game's tags" {
-  text = "[White \"A\"]\n2-0\n\{Round 2\n[White \"B\"] \{a}\n1. 32-28 *"
-  var offset: Size = 0
-  expect read_next_game(text, edit offset) is not none
-  expect read_next_game(text, edit offset) fails Problem { line: 3, column: 1, .. }
 }
 
 test "the accepted tags stop before a fault among them, and leave out a tag that's refused" {

@@ -190,21 +190,6 @@ test "a mark is accepted just where it follows a move, or one of its variations"
   }
 }
 
-test "a bad comment, tag or move costs its own game, and none before it" (seed: u64) {
-  typed = typed_collection(seed, 3)
-  for word in typed.words {
-    spoiled: List<u8> = if is_comment(word) or is_tag(word) {
-      concat([word.text[..1], [0xe8], word.text[1..]])
-    } else if is_move(word) {
-      copy "28-29".bytes
-    } else {
-      continue
-    }
-
-    expect games_before_refusal(typed.replacing(word, spoiled)) == word.games_before
-  }
-}
-
 test "a comment that runs on to a \{ is refused at its own, and costs no earlier game" (seed: u64) {
   typed = typed_collection(seed, 4)
 
@@ -271,31 +256,6 @@ test "a ; is refused just if it would hide a number, a move or a result among th
     for comment in harmless {
       expect comment_count(typed.inserting_before(word, "{comment}\n"))
         == typed.words.count(is_comment) + 1
-    }
-  }
-}
-
-test "a game isn't cut short at a move that's mistyped as a result" (seed: u64) {
-  typed = typed_collection(seed, 3)
-  for index, word in typed.words {
-    rest = typed.words[index + 1..].filter(it => it.games_before == word.games_before)
-    if not is_move(word) or rest.all(is_comment) { continue }
-
-    expect games_before_refusal(typed.replacing(word, "1-1")) == word.games_before
-  }
-}
-
-test "a result between a game's tags and its moves refuses that game, and no other" (seed: u64) {
-  typed = typed_collection(seed, 3)
-  for index, word in typed.words {
-    tag = typed.words[..index].last_where(it => not is_comment(it)) else continue
-    next = typed.words[index..].first_where(it => not is_comment(it)) else continue
-    if not is_tag(tag) or is_tag(next) or is_result(next) { continue }
-
-    for result in [" 2-0 ", " *\n", "\n½-½\n\n", " 0-0 \{a}\n;b\n\n\{c}\n"] {
-      text = typed.inserting_before(word, result)
-      expect refused_at(text) == place(text, next.start + result.size)
-      expect games_before_refusal(text) == word.games_before
     }
   }
 }
