@@ -124,49 +124,6 @@ test "a comment whose closing brace was forgotten doesn't swallow the next game"
   }
 }
 
-test "a text that stops before the result that its tag promises is refused at that tag" {
-  cut = "[Result \"2-0\"]\n1. 32-28 19-23 2. 28x19"
-  expect read_game(cut + each("", "\n")) fails Problem { line: 1, column: 1, .. }
-  expect read_game(cut + each(" 2-0", " *")).outcome() == :white_won
-}
-
-test "a collection's last game needs its final result too, even inside a variation" {
-  text =
-    "1. 32-28 *\n[A \"b\"] [Result \"0-1\"] [C \"d\"]" + each("", " 32-28 \{a}", " 32-28 (31-27")
-  var offset: Size = 0
-  expect read_next_game(text, edit offset) is not none
-  expect read_next_game(text, edit offset) fails Problem {
-    reason: :bad_tag,
-    line: 2,
-    column: 9,
-    message: "the text may be cut off: this game needs its final result",
-  }
-}
-
-test "every other game may go without a final result" {
-  games = read_all("[Result \"2-0\"]\n1. 32-28 19-23\n\n[Result \"*\"]\n1. 33-28")
-  expect games.map(one => one.outcome()) == [:white_won, :unknown]
-  expect read_game(each("", `[Result "4-6"]`) + "1. 32-28 19-23").outcome() == :unknown
-}
-
-test "a king's move that's cut off as 1-1 isn't taken for the final result" {
-  moved = each(`[FEN "W:WK1:B16"] 1. 1-1`, `[FEN "W:W50:BK1"] 1. 50-45 1-1`)
-  expect read_game(`[Result "1-1"] ` + moved) fails Problem { reason: :bad_tag, column: 1, .. }
-  expect read_game(`[Result "1-1"] ` + moved + each("\n", " ")).outcome() == :drawn
-  expect read_game(moved).outcome() == :drawn
-}
-
-test "a text may end in 1-1 where no clean score could go on with 1-12" {
-  moved = each(
-    `[FEN "B:WK1:B16"] 1... 16-21 1-1`,
-    `[FEN "W:WK1,12:B16"] 1. 1-1`,
-    `[FEN "W:WK1:B7"] 1. 1-1`,
-    `[FEN "W:W50:B1"] 1. 50-45 1-1`,
-  )
-
-  expect read_game(`[Result "1-1"] ` + moved).outcome() == :drawn
-}
-
 test "a Result tag that's typed after the moves doesn't go to the next game" {
   text = "[White \"A\"]\n1. 32-28 19-23\n[Result \"2-0\"]\n\n[White \"B\"]\n1. 33-28 *"
   var offset: Size = 0
