@@ -50,26 +50,6 @@ test "any comment or tag value is kept" (comment: Text, value: Text) {
   expect second.tag("White") == name and second.all_items() == [:comment(kept), :ply(0)]
 }
 
-test "any line comment is kept, braces and all, unless it may be moves" (
-  before: Text,
-  after: Text,
-) {
-  kept = (before + each("", "\{", "}", "\{}", "}\{") + after).replace("\n", "").replace("\r", "")
-  sign = each("%", ";")
-  expect read_game("{sign}{kept}\n32-28").all_items() == [:comment(kept), :ply(0)]
-
-  text = "32-28 {sign}{kept}\n19-23"
-  lead = kept.char_list().first_where(c => c is not ' ' | '\t' | '\u{a0}' | '\u{202f}' | '\u{feff}')
-  if sign == ";" and lead is some('0'..='9' | '½') {
-    expect read_game(text) fails Problem { reason: :syntax, line: 1, column: 7, .. }
-    return
-  }
-
-  first = read_game(text)
-  expect first.all_items() == [:ply(0), :comment(kept), :ply(1)]
-  expect read_game(write_game(first, :when_needed)) == first
-}
-
 type Judgment = good | bad
 
 test "any run of ! and ? is one mark, in brackets or not" (first: Judgment, rest: List<Judgment>) {

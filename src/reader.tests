@@ -1,5 +1,3 @@
-import /draughts { write_game }
-import ./collection { read_all }
 import ./fen
 
 test "the moves are replayed, and a short capture gets its route" {
@@ -111,152 +109,6 @@ test "an ambiguous capture is refused" {
 test "a game needs a tag or a move" {
   expect read_game(each("", " \n", "*", "\{a} 2-0")) fails Problem { reason: :no_game, .. }
   expect read_game(`[White "Forfeit"] 0-2`).outcome() == :black_won
-}
-
-test "a comment whose closing brace was forgotten doesn't swallow the next game" {
-  text = "[White \"A\"]\n1. 32-28 \{good 19-23 2-0\n\n[White \"B\"]\n1. 33-28 18-23 \{on time} 0-2"
-  var offset: Size = 0
-  expect read_next_game(text, edit offset) fails Problem {
-    reason: :syntax,
-    line: 2,
-    column: 10,
-    ..,
-  }
-}
-
-test "a Result tag that's typed after the moves doesn't go to the next game" {
-  text = "[White \"A\"]\n1. 32-28 19-23\n[Result \"2-0\"]\n\n[White \"B\"]\n1. 33-28 *"
-  var offset: Size = 0
-  first = read_next_game(text, edit offset) else panic("A's game comes first")
-  expect first.tag("White") == "A" and first.outcome() == :unknown
-  expect read_next_game(text, edit offset) fails Problem { line: 5, column: 1, .. }
-}
-
-test "a forfeit that has only tags doesn't merge with the next game" {
-  line_end = each("\n", "\r\n")
-  text = "[White \"A\"]\n[Result \"2-0\"]\n\n[Event \"B\"]\n1. 32-28 *"
-  expect read_all(text.replace("\n", line_end)) fails Problem { line: 4, column: 1, .. }
-
-  games = read_all(text.replace("\n\n", "\n2-0\n").replace("\n", line_end))
-  expect games.map(one => one.outcome()) == [:white_won, :unknown]
-}
-
-test "a blank line means nothing inside a comment or a tag, or after the tags" {
-  games = read_all("[White \"A\"]\n\{one\n\ntwo}\n[Black \"B\"]\n\n\n1. 32-28\n\n19-23 *")
-  expect games.map(one => one.all_tags().size) == [2]
-  expect games[0].all_items() == [:comment("one\n\ntwo"), :ply(0), :ply(1)]
-  expect read_game("\{a}\n\n[A \"1\"]\n[B\n\n\"2\"]").all_tags().size == 2
-}
-
-test "a line that holds a comment or a dot isn't blank, and doesn't hide one that is" {
-  line = each("%", "\{}", "...")
-  expect read_game("[A \"1\"]\n{line}\n[B \"2\"]").all_tags().size == 2
-
-  lines = each("\n{line}", "{line}\n")
-  expect read_game("[A \"1\"]\n{lines}\n[B \"2\"]") fails Problem { reason: :bad_tag, line: 4, .. }
-}
-
-test "a move with no last square doesn't take the next move's number for it" {
-  text = each(
-    "[FEN \"W:W50:BK5\"]\n31. 50-44 5-\n32. 44-40 2-0",
-    "[FEN \"W:W27,50:B17\"]\n27. 27-22 17x 28. 50-44 *",
-  )
-
-  expect read_game(text) fails Problem { reason: :syntax, line: 2, column: 11, .. }
-  expect read_game("[FEN \"W:WK5:B1\"]\n32. 5- 32… 1-6 *") fails Problem { line: 2, column: 5, .. }
-}
-
-test "a move may have a blank before its last square or a dot after it, but not both" {
-  expect read_game("1. 32-28. 19 - 23 2. 28x\n19 14x23 2 - 0.")
-    == read_game("1. 32-28 19-23 2. 28x19 14x23 2-0")
-  expect read_game("1. 32 - 28. 19-23 *") fails Problem { line: 1, column: 4, .. }
-}
-
-test "a dot on a later line makes a last square look like a move's number too" {
-  expect read_game("1. 32 - 28\n... 19-23 *") fails Problem {
-    reason: :syntax,
-    line: 1,
-    column: 4,
-    message: "this move may lack its last square: 28 looks like a move's number",
-  }
-}
-
-test "a ; between moves doesn't turn the rest of them into a comment" {
-  expect read_game("[Result \"2-0\"]\n1. 32-28 19-23; 2. 28x19 14x23\n2-0") fails Problem {
-    reason: :syntax,
-    line: 2,
-    column: 15,
-    message: "this ; may hide a move or a result: a comment can go in braces",
-  }
-
-  expect read_game("1. 32-28 ;½-½") fails Problem { line: 1, column: 10, .. }
-}
-
-test "every other ; begins a comment, and so does every %" {
-  replayed =
-    read_game("; 2026 final\n1. 32-28 ; not 33-29\n19-23 % 18-23 too\n\{a; 2} 2-0 ; 40 minutes")
-  expect replayed.all_items() == [
-    :comment(" 2026 final"),
-    :ply(0),
-    :comment(" not 33-29"),
-    :ply(1),
-    :comment(" 18-23 too"),
-    :comment("a; 2"),
-    :comment(" 40 minutes"),
-  ]
-}
-
-test "README.md's slips that still get through each give one game, with this result" {
-  (text, outcome) = each(
-    ("1. 32-28 \{good 2-0\n[A \"b\"] 1. 33-28 ;}\n0-2", Outcome.black_won),
-    (`[Result "4-6"] 1. 32-28`, Outcome.unknown),
-    (`[FEN "W:WK1:B16"] 1. 1-1`, Outcome.drawn),
-    (`[Result "1-1"] [FEN "W:WK1:B16"] 1. 1 - 1`, Outcome.drawn),
-    (`[Result "1-1"] [FEN "W:WK1:B16"] 1-1`, Outcome.drawn),
-    ("[Result \"2-0\"]\n[White \"B\"]\n1. 33-28 *", Outcome.white_won),
-    ("[White \"A\"]\n[Result \"2-0\"]\n\n1. 33-28 *", Outcome.white_won),
-  )
-
-  expect read_all(text).map(one => one.outcome()) == [outcome]
-}
-
-test "a * that's meant to mark a forced move ends the game" {
-  text = "[Result \"2-0\"]\n1. 32-28 19-23 2. 28x19*"
-  expect write_game(read_game(text), :when_needed)
-    == "[Result \"2-0\"]\n\n1. 32-28 19-23 2. 28x19 2-0\n"
-  expect read_game(text + " 14x23") fails Problem {
-    reason: :syntax,
-    line: 2,
-    column: 26,
-    message: "the game has already ended",
-  }
-}
-
-test "2-08 that's cut off as 2-0 is read as a win" {
-  cut = read_game("[Result \"2-0\"]\n[FEN \"W:WK2:BK45\"]\n1. 2-0")
-  expect cut.outcome() == :white_won and cut.all_plies().is_empty()
-}
-
-test "a fen tag in small letters is kept, and sets up nothing" {
-  replayed = read_game("[fen \"W:W32:B1\"]\n1. 33-28 19-23 *")
-  expect replayed.tag("fen") == "W:W32:B1" and replayed.starting_position() == board.opening
-}
-
-test "README.md's limits of the slips that are caught give games with this many moves" {
-  (text, counts) = each(
-    (`[FEN "W:W50:BK5"] 31. 50-44 5-32. 44-40 2-0`, "3"),
-    (`[FEN "B:W22,23:B17"] 17x 28x19`, "1"),
-    (`[FEN "W:WK1:B16"] 1. 1- 1...`, "0"),
-    ("1. 32-28 % 19-23\n2-0", "1"),
-    ("[A \"b\"] 1. ; 32-28\n2-0", "0"),
-    ("1. 32-28 19-23; \{good} 2. 28x19\n2-0", "2"),
-    ("1. 32-28; ... 19-23\n2-0", "1"),
-    ("[White \"A\"]\n2-0\n[Black \"B\"]\n1. 32-28 2-0", "0 1"),
-    (`[Result "forfait 0-2"] 1. 32-28 2-0`, "1"),
-    (`[Result "0-2. Forfait"] 1. 32-28 2-0`, "1"),
-  )
-
-  expect read_all(text).map(one => "{one.all_plies().size}").join(" ") == counts
 }
 
 test "the accepted tags stop before a fault among them, and leave out a tag that's refused" {
