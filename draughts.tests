@@ -1,4 +1,5 @@
-// Whole scores, typed at random from the model's moves, and then read, written and read again.
+// Whole scores are read, written and read again: those that are typed from the model's moves, those
+// with any comment or tag value, and jumbles of tokens.
 
 import random
 import ./src/collection { read_all }
@@ -48,18 +49,6 @@ test "any comment or tag value is kept" (comment: Text, value: Text) {
   first = read_game("[White \"{escaped}\"] \{{kept}} 32-28")
   second = read_game(write_game(first, :when_needed))
   expect second.tag("White") == name and second.all_items() == [:comment(kept), :ply(0)]
-}
-
-type Judgment = good | bad
-
-test "any run of ! and ? is one mark, in brackets or not" (first: Judgment, rest: List<Judgment>) {
-  run = ([first] + rest).map(judgment => if judgment == :good { "!" } else { "?" }).join("")
-  for mark in ["{run}", "({run})"] {
-    replayed = read_game("32-28 {mark} (31-27{mark})")
-    expect replayed.all_items()
-      == [:ply(0), :mark(mark), :variation_start, :ply(1), :mark(mark), :variation_end]
-    expect read_game(write_game(replayed, :when_needed)) == replayed
-  }
 }
 
 const fragments: List<Text> = [

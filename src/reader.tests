@@ -1,4 +1,11 @@
+// Reading one game: its moves and their numbers, variations, marks and tags.
+
+import /draughts { write_game }
+import ./collection { place, refused_at }
 import ./fen
+import ./typist { is_comment, is_mark, is_move, typed_collection }
+
+// ---- Moves ----
 
 test "the moves are replayed, and a short capture gets its route" {
   replayed = read_game("1. 33-28 18-23 2. 31-27 23-29 3. 34x23 17-22 4. 27x18 13x33")
@@ -7,26 +14,6 @@ test "the moves are replayed, and a short capture gets its route" {
   expect plies[7].move == Move { from: 13, via: [22], to: 33 }
   expect board.members(plies[7].captured).list() == [18, 28]
   expect plies[7].after == fen.parse("W:W23,32,35-50:B1-12,14-16,19,20,33")
-}
-
-test "marks and comments keep their places" {
-  expect read_game("\{a} 1. 32-28! \{b} 1... 19-23").all_items()
-    == [:comment("a"), :ply(0), :mark("!"), :comment("b"), :ply(1)]
-
-  expect read_game("! 1. 32-28") fails Problem { reason: :syntax, .. }
-}
-
-test "a double mark in brackets isn't taken for a variation" {
-  expect read_game("1. 32-28 (!?)").all_items() == [:ply(0), :mark("(!?)")]
-}
-
-test "a mark after a move's number isn't given to the move before" {
-  text = "1. 32-28 19-23 2. " + each("?? *", "! 28x19", "\{illisible} ?", "(18-22) ?")
-  expect read_game(text) fails Problem { reason: :syntax, .. }
-}
-
-test "a number that ends a variation doesn't stop a mark on the outer move" {
-  expect read_game("1. 32-28 (1. 31-27 19-23 2.) ?").all_items().last() == :mark("?")
 }
 
 test "an illegal move is refused where it stands" {
@@ -38,11 +25,42 @@ test "an illegal move is refused where it stands" {
   }
 }
 
+test "an ambiguous capture is refused" {
+  expect read_game(`[FEN "W:WK47:B14,19,29,31,42"] 1. 47x36`) fails Problem {
+    reason: :ambiguous_move,
+    column: 35,
+    ..,
+  }
+}
+
+test "a game needs a tag or a move" {
+  expect read_game(each("", " \n", "*", "\{a} 2-0")) fails Problem { reason: :no_game, .. }
+  expect read_game(`[White "Forfeit"] 0-2`).outcome() == :black_won
+}
+
+// ---- Move numbers ----
+
 test "numbers may be left out, but mustn't be wrong" {
   expect read_game("32-28 19-23 28x19") == read_game("1.32-28 1...19-23 2.28x19")
   text = each("2. 32-28", "1. 32-28 2. 19-23", "1. 32-28 19-23 3. 28x19")
   expect read_game(text) fails Problem { reason: :wrong_number, .. }
 }
+
+test "a game from a set-up position may begin at any number, with either side" {
+  setup = `[FEN "B:W32:B19"] `
+  expect read_game(setup + "41... 19-23 42. 32-28").all_plies().map(ply => ply.number) == [41, 42]
+  expect read_game(setup + "19-23 2. 32-28").all_plies().map(ply => ply.number) == [1, 2]
+
+  text =
+    each("41... 19-23 41. 32-28", "19-23 42. 32-28", "0... 19-23", "9223372036854775807. 19-23")
+  expect read_game(setup + text) fails Problem { reason: :wrong_number, .. }
+}
+
+test "two different first numbers are refused" {
+  expect read_game(`[FEN "B:W32:B19"] 40. 41... 19-23`) fails Problem { reason: :wrong_number, .. }
+}
+
+// ---- Variations ----
 
 test "a variation replaces the move before it, and the outer line then goes on" {
   replayed = read_game("1. 32-28 (1. 33-29) (1. 31-27 19-23 (1... 17-21) 2. 33-28) 19-23 2. 28x19")
@@ -65,6 +83,55 @@ test "a misplaced bracket is refused" {
   expect read_game("32-28 (31-27 (33-28)") fails Problem { reason: :syntax, column: 7, .. }
 }
 
+// ---- Marks ----
+
+test "marks and comments keep their places" {
+  expect read_game("\{a} 1. 32-28! \{b} 1... 19-23").all_items()
+    == [:comment("a"), :ply(0), :mark("!"), :comment("b"), :ply(1)]
+
+  expect read_game("! 1. 32-28") fails Problem { reason: :syntax, .. }
+}
+
+test "a double mark in brackets isn't taken for a variation" {
+  expect read_game("1. 32-28 (!?)").all_items() == [:ply(0), :mark("(!?)")]
+}
+
+test "a mark after a move's number isn't given to the move before" {
+  text = "1. 32-28 19-23 2. " + each("?? *", "! 28x19", "\{illisible} ?", "(18-22) ?")
+  expect read_game(text) fails Problem { reason: :syntax, .. }
+}
+
+test "a number that ends a variation doesn't stop a mark on the outer move" {
+  expect read_game("1. 32-28 (1. 31-27 19-23 2.) ?").all_items().last() == :mark("?")
+}
+
+type Judgment = good | bad
+
+test "any run of ! and ? is one mark, in brackets or not" (first: Judgment, rest: List<Judgment>) {
+  run = ([first] + rest).map(judgment => if judgment == :good { "!" } else { "?" }).join("")
+  for mark in ["{run}", "({run})"] {
+    replayed = read_game("32-28 {mark} (31-27{mark})")
+    expect replayed.all_items()
+      == [:ply(0), :mark(mark), :variation_start, :ply(1), :mark(mark), :variation_end]
+    expect read_game(write_game(replayed, :when_needed)) == replayed
+  }
+}
+
+test "a mark is accepted just where it follows a move, or one of its variations" (seed: u64) {
+  typed = typed_collection(seed, 1)
+  for index, word in typed.words {
+    text = typed.inserting_before(word, " $99 ")
+    judged = typed.words[..index].last_where(it => not is_comment(it) and not is_mark(it))
+    if judged is some(earlier) and (is_move(earlier) or earlier.text == ")") {
+      expect read_game(text).all_items().has(:mark("$99"))
+    } else {
+      expect refused_at(text) == place(text, word.start + 1)
+    }
+  }
+}
+
+// ---- Tags ----
+
 test "tags are kept in order" {
   replayed = read_game(`% 1963` + "\n" + `[White "Baba Sy"] [GameType "20,W,10,10,N2,0"] 1. 32-28`)
   expect replayed.all_tags().map(tag => tag.name) == ["White", "GameType"]
@@ -77,38 +144,11 @@ test "a bad tag is refused" {
   expect read_game(text) fails Problem { reason: :bad_tag, .. }
 }
 
-test "a game from a set-up position may begin at any number, with either side" {
-  setup = `[FEN "B:W32:B19"] `
-  expect read_game(setup + "41... 19-23 42. 32-28").all_plies().map(ply => ply.number) == [41, 42]
-  expect read_game(setup + "19-23 2. 32-28").all_plies().map(ply => ply.number) == [1, 2]
-
-  text =
-    each("41... 19-23 41. 32-28", "19-23 42. 32-28", "0... 19-23", "9223372036854775807. 19-23")
-  expect read_game(setup + text) fails Problem { reason: :wrong_number, .. }
-}
-
-test "two different first numbers are refused" {
-  expect read_game(`[FEN "B:W32:B19"] 40. 41... 19-23`) fails Problem { reason: :wrong_number, .. }
-}
-
 test "a GameType has to be 20, and not only begin with it" {
   expect read_game(each(`[GameType "200"]`, `[GameType "2,0"]`)) fails Problem {
     reason: :bad_tag,
     ..,
   }
-}
-
-test "an ambiguous capture is refused" {
-  expect read_game(`[FEN "W:WK47:B14,19,29,31,42"] 1. 47x36`) fails Problem {
-    reason: :ambiguous_move,
-    column: 35,
-    ..,
-  }
-}
-
-test "a game needs a tag or a move" {
-  expect read_game(each("", " \n", "*", "\{a} 2-0")) fails Problem { reason: :no_game, .. }
-  expect read_game(`[White "Forfeit"] 0-2`).outcome() == :black_won
 }
 
 test "the accepted tags stop before a fault among them, and leave out a tag that's refused" {

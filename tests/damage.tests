@@ -1,4 +1,5 @@
-// Damaged text is either read or refused, and a refusal points to the right line and column.
+// Text with a stray token, an illegal move or damaged bytes is either read or refused, and a
+// refusal points to the right line and column.
 
 import /draughts { read_game }
 import /src/collection { first_problem, place, refused_at }
@@ -33,19 +34,6 @@ test "an illegal move in a collection is refused where it stands" (seed: u64) {
     found = first_problem(typed.replacing(word, "28-29")) else panic("it was accepted")
     expect found.reason == :illegal_move
     expect (found.line, found.column) == place(typed.text, word.start)
-  }
-}
-
-test "a mark is accepted just where it follows a move, or one of its variations" (seed: u64) {
-  typed = typed_collection(seed, 1)
-  for index, word in typed.words {
-    text = typed.inserting_before(word, " $99 ")
-    judged = typed.words[..index].last_where(it => not is_comment(it) and not is_mark(it))
-    if judged is some(earlier) and (is_move(earlier) or earlier.text == ")") {
-      expect read_game(text).all_items().has(:mark("$99"))
-    } else {
-      expect refused_at(text) == place(text, word.start + 1)
-    }
   }
 }
 
