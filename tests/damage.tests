@@ -4,9 +4,7 @@
 import /draughts { read_game }
 import /src/collection { first_problem, place, refused_at }
 import /src/problem { Problem, Reason }
-import /src/typist {
-  Word, is_comment, is_mark, is_move, is_result, is_tag, squares_in, typed_collection,
-}
+import /src/typist { is_move, typed_collection }
 
 // Each is refused wherever a token could begin.
 const intruders: List<(List<u8>, Reason)> = [
