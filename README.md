@@ -120,8 +120,8 @@ No rule catches every slip. These are read with no warning, and can put a wrong 
   moves follow.
 
 **In comments**
-- Moves become a comment after a `%`, after a `;` that's before the first move, or after a `;` that
-  something else follows, as in `; {good} 2. 28x19` or `; ... 19-23`.
+- Moves become a comment after a `%`, after a `;` that's before the first move, or after a `;` whose
+  next character isn't a digit, as in `; {good} 2. 28x19` or `; ... 19-23`.
 - A forgotten `}` swallows everything up to the next brace, if that's a `}`. It may be in a tag's
   value, in a `%` or `;` comment, or at the end of a comment that lacks its `{`.
 - Only the layout says whose a comment between games is. So a remark can go to the next game, or a
@@ -245,8 +245,8 @@ These are proved, for every position and every game:
 - A sifted text's entries are numbered in order, none is empty, and their bytes, joined in order, give
   back the text. It has no entries only if it has no tag, move or comment.
 - A tag that's set keeps its place or is added last, and has the value that was given, though a Result
-  may be put in draughts points. No other tag, move, position of a move, mark, comment, variation or
-  finished result changes. A refusal changes nothing at all.
+  may be put in draughts points. The other tags don't change. Nor do the moves, their positions, the
+  marks, comments and variations, or the result that ends a finished game. A refusal changes nothing.
 - Setting a tag always refuses a bad name, and a value that has a line break or isn't in UTF-8. No
   other tag is refused, unless it's a FEN, a GameType or a Result.
 
